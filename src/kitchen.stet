@@ -1,0 +1,41 @@
+// The kitchen: a square of tiles, with furniture that the dog has to go around.
+
+pub const side = 19
+
+pub type Coordinate = Int where 0 <= it < side
+
+// (0, 0) is the top left.
+pub data Tile { x: Coordinate, y: Coordinate }
+
+pub table Direction | dx: Int | dy: Int {
+  up                | 0       | -1
+  down              | 0       | 1
+  left              | -1      | 0
+  right             | 1       | 0
+}
+
+// Returns none at a wall.
+pub fn Tile.neighbor(self, direction: Direction) -> Tile? {
+  Tile { x: try Coordinate.of(@x + direction.dx), y: try Coordinate.of(@y + direction.dy) }
+}
+
+// A rectangle of tiles, which includes all four of its edges.
+pub data Area { left: Coordinate, top: Coordinate, right: Coordinate, bottom: Coordinate }
+
+pub fn Area.covers(self, tile: Tile) -> Bool {
+  @left <= tile.x <= @right and @top <= tile.y <= @bottom
+}
+
+pub table Furniture | label: Str | area: Area {
+  fridge            | "fridge"   | Area { left: 0, top: 0, right: 2, bottom: 2 }
+  sink              | "sink"     | Area { left: 7, top: 0, right: 11, bottom: 1 }
+  oven              | "oven"     | Area { left: 16, top: 0, right: 18, bottom: 2 }
+  dining_table      | "table"    | Area { left: 7, top: 7, right: 11, bottom: 9 }
+  bin               | "bin"      | Area { left: 0, top: 12, right: 1, bottom: 14 }
+  cupboard          | "treats"   | Area { left: 16, top: 12, right: 18, bottom: 14 }
+}
+
+pub fn Tile.is_floor(self) -> Bool { not Furniture.all.any(piece => piece.area.covers(self)) }
+
+// Where the dog starts.
+pub const mat = Tile { x: 9, y: 12 }
