@@ -1,0 +1,30 @@
+fn trail_of(number: Int) -> List<(Int, Int)> {
+  rule = rule_for(Integer.from_int(number))
+  rule.trail(Tile { x: 0, y: 0 }, Tile { x: 2, y: 2 }).map(tile => (Int(tile.x), Int(tile.y)))
+}
+
+test "odd numbers go across first, even ones up or down first, and negative ones zigzag" {
+  expect trail_of(each(1, 7, 101)) == [(1, 0), (2, 0), (2, 1), (2, 2)]
+  expect trail_of(each(2, 64)) == [(0, 1), (0, 2), (1, 2), (2, 2)]
+  expect trail_of(each(-1, -8)) == [(1, 0), (1, 1), (2, 1), (2, 2)]
+}
+
+test "a trail is a shortest way to the dog" (rule: Rule, from: Tile, dog: Tile) {
+  trail = rule.trail(from, dog)
+  expect trail.size == distance(from, dog) and (trail.last() else from) == dog
+}
+
+test "speed depends on size, and not on which side of zero a number is" {
+  ticks = [1, -1, 9, 10, 99, -100, 1000].map(n => ticks_per_step(Integer.from_int(n)))
+  expect ticks == [7, 7, 15, 16, 20, 23, 27]
+  expect ticks_per_step(Integer.from_int(-7).pow(99)) == 27
+}
+
+test "large numbers are huge, and stay inside the walls" {
+  middle = Tile { x: 9, y: 9 }
+  expect body(Integer.from_int(-9), middle) == Area { left: 9, top: 9, right: 9, bottom: 9 }
+  expect body(Integer.from_int(10), middle) == Area { left: 9, top: 9, right: 10, bottom: 9 }
+  expect body(Integer.from_int(100), middle) == Area { left: 7, top: 8, right: 11, bottom: 10 }
+  expect body(Integer.from_int(7).pow(99), Tile { x: 18, y: 0 })
+    == Area { left: 10, top: 0, right: 18, bottom: 2 }
+}
