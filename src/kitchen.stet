@@ -26,6 +26,10 @@ pub fn Area.covers(self, tile: Tile) -> Bool {
   @left <= tile.x <= @right and @top <= tile.y <= @bottom
 }
 
+pub fn Area.overlaps(self, other: Area) -> Bool {
+  @left <= other.right and other.left <= @right and @top <= other.bottom and other.top <= @bottom
+}
+
 pub table Furniture | label: Str | area: Area {
   fridge            | "fridge"   | Area { left: 0, top: 0, right: 2, bottom: 2 }
   sink              | "sink"     | Area { left: 7, top: 0, right: 11, bottom: 1 }
@@ -39,3 +43,28 @@ pub fn Tile.is_floor(self) -> Bool { not Furniture.all.any(piece => piece.area.c
 
 // Where the dog starts.
 pub const mat = Tile { x: 9, y: 12 }
+
+// Where numbers start. They're far from the mat, and far enough apart for huge ones.
+pub const entrances: List<Tile> = [
+  Tile { x: 0, y: 4 },
+  Tile { x: 5, y: 0 },
+  Tile { x: 13, y: 0 },
+  Tile { x: 18, y: 4 },
+  Tile { x: 0, y: 9 },
+  Tile { x: 18, y: 9 },
+  Tile { x: 0, y: 18 },
+  Tile { x: 18, y: 18 },
+]
+
+// Where signs start. No two share a row or a column with each other, the mat or an entrance, so
+// a straight run picks up only the sign that the player meant it to.
+pub const sign_spots: List<Tile> = [
+  Tile { x: 3, y: 7 },
+  Tile { x: 6, y: 5 },
+  Tile { x: 11, y: 3 },
+  Tile { x: 15, y: 6 },
+  Tile { x: 14, y: 11 },
+  Tile { x: 12, y: 14 },
+  Tile { x: 7, y: 15 },
+  Tile { x: 4, y: 13 },
+]

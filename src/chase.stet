@@ -1,0 +1,110 @@
+// The chase on one page. Time passes only in `tick`, and nothing in it is random.
+import big { Integer }
+import random { Rng }
+import ./arithmetic { Sum }
+import ./dog { Dog }
+import ./kitchen { Direction }
+import ./pages { Page }
+import ./pursuer { Pursuer, Token }
+
+// A merger's answer needs a moment to gather itself, and so does the player.
+const daze_after_merger = 20
+
+pub type Chase {
+  pub readonly dog: Dog = Dog.new(),
+  pub readonly pursuers: List<Pursuer>,
+  // The signs that nobody is carrying.
+  pub readonly floor: List<Token>,
+  pub readonly working: List<Sum> = [],
+}
+
+// Scatters a page's numbers and signs around the kitchen.
+pub fn Chase.new(page: Page, edit rng: Rng) -> Chase {
+  var entrances = copy kitchen.entrances, spots = copy kitchen.sign_spots
+  rng.shuffle(edit entrances)
+  rng.shuffle(edit spots)
+
+  var pursuers = List<Pursuer>(), floor = List<Token>()
+  for at, number in page.numbers() {
+    tile = entrances.get(at) else panic("there's an entrance for each number")
+    pursuers.push(Pursuer.of(Integer.from_int(number), tile) else panic("no page has a zero"))
+  }
+
+  for at, sign in page.signs() {
+    floor.push(Token { sign, home: spots.get(at) else panic("there's a spot for each sign") })
+  }
+
+  Chase { pursuers, floor }
+}
+
+pub fn Chase.is_cleared(self) -> Bool { @pursuers.is_empty() }
+
+pub fn Chase.steer(edit self, direction: Direction) { @dog.steer(direction) }
+
+pub fn Chase.tick(edit self) {
+  @dog.tick()
+  for edit each in @pursuers { each.count_down() }
+
+  // Mergers reorder the list, so each turn looks afresh for a number that hasn't had its own.
+  while @pursuers.find_where(each => each.is_ready_to_step()) is some(mover) {
+    @take_turn(mover)
+    while find_collision(@pursuers) is some((a, b)) { @collide(a, b) }
+  }
+}
+
+fn Chase.take_turn(edit self, mover: Size) {
+  require mover < @pursuers.size
+
+  var moved = copy @pursuers[mover]  // The step is only kept if nothing is in the way.
+  moved.step_toward(@dog.tile)
+  has_sign = moved.carried is not none or moved.sign_underfoot(@floor) is not none
+  if not has_sign and is_blocked(@pursuers, mover, moved) { return @pursuers[mover].skip_turn() }
+
+  moved.pick_up(edit @floor)
+  @pursuers[mover] = moved
+}
+
+// Two numbers with no sign have no sum to do, so one waits for the other. But a number that has
+// grown on top of another doesn't hold it there.
+fn is_blocked(pursuers: [Pursuer], mover: Size, moved: Pursuer) -> Bool {
+  require mover < pursuers.size
+
+  before = pursuers[mover]
+  pursuers.any(
+    other => other.carried is none and moved.touches(other) and not before.touches(other)
+  )
+}
+
+// Finds two numbers that touch, of which at least one carries a sign.
+fn find_collision(pursuers: [Pursuer]) -> (Size, Size)? {
+  claim if result is some((a, b)) { a < b < pursuers.size }
+
+  for b, later in pursuers {
+    for a, earlier in pursuers[..b] {
+      has_sign = earlier.carried is not none or later.carried is not none
+      if has_sign and earlier.touches(later) { return (a, b) }
+    }
+  }
+
+  none
+}
+
+fn Chase.collide(edit self, a: Size, b: Size) {
+  require a < b < @pursuers.size
+
+  later = @pursuers.remove(b)
+  earlier = @pursuers.remove(a)
+  (first, second) = if arithmetic.goes_first(earlier.operand(), later.operand()) {
+    (earlier, later)
+  } else {
+    (later, earlier)
+  }
+
+  sum = arithmetic.merge(first.operand(), second.operand()) else panic("one of them carries a sign")
+  if second.carried is some(unused) { @floor.push(unused) }
+  if Pursuer.of(sum.answer, first.tile, daze_after_merger) is some(answer) {
+    @pursuers.push(answer)
+  }
+
+  @working.push(sum)
+}

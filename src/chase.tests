@@ -1,0 +1,108 @@
+import ./arithmetic { Sign }
+import ./kitchen { Tile }
+import ./pages { PageNumber }
+
+fn number_at(number: Int, x: kitchen.Coordinate, y: kitchen.Coordinate) -> Pursuer {
+  Pursuer.of(Integer.from_int(number), Tile { x, y }) else panic("it isn't zero")
+}
+
+fn sign_at(sign: Sign, x: kitchen.Coordinate, y: kitchen.Coordinate) -> Token {
+  Token { sign, home: Tile { x, y } }
+}
+
+fn Chase.wait(edit self, ticks: Int) {
+  for _ in 0..ticks { @tick() }
+}
+
+fn Chase.lines(self) -> List<Text> { @working.map(line => line.text()) }
+
+fn Chase.numbers(self) -> List<Text> { @pursuers.map(each => "{each.number}") }
+
+// In these tests the dog sits on the mat, at (9, 12).
+
+test "a page's numbers and signs are all laid out, apart" (number: PageNumber, seed: Int) {
+  var rng = random.new(seed)
+  page = pages.write(number, edit rng)
+  chase = Chase.new(page, edit rng)
+  expect chase.numbers() == page.numbers().map(n => "{n}")
+  expect chase.floor.map(token => token.sign) == page.signs()
+  for each in chase.pursuers {
+    expect chase.pursuers.count(other => other.touches(each)) == 1
+    expect each.sign_underfoot(chase.floor) is none
+  }
+
+  for token in chase.floor {
+    expect token.home.is_floor()
+    expect chase.floor.count(other => other.home.x == token.home.x or other.home.y == token.home.y)
+      == 1
+  }
+}
+
+test "small numbers outrun large ones" {
+  var chase = Chase { pursuers: [number_at(1, 0, 4), number_at(9, 0, 5)], floor: [] }
+  chase.wait(30)
+  expect chase.pursuers.map(each => Int(each.tile.x)) == [4, 2]
+}
+
+test "a number carries the first sign that it runs over into its next collision" {
+  var chase = Chase {
+    pursuers: [number_at(9, 4, 4), number_at(1, 0, 4)],
+    floor: [sign_at(:times, 2, 4), sign_at(:minus, 1, 4)],
+  }
+
+  chase.wait(45)
+  expect chase.lines() == ["1 − 9 = -8"] and chase.numbers() == ["-8"]
+  expect chase.floor == [sign_at(:times, 2, 4)] and chase.pursuers[0].carried is none
+}
+
+test "a carrier that's run into from behind is still written first" {
+  var chase = Chase {
+    pursuers: [number_at(1, 0, 4), number_at(9, 3, 4)],
+    floor: [sign_at(:minus, 4, 4)],
+  }
+
+  chase.wait(30)
+  expect chase.lines() == ["9 − 1 = 8"]
+}
+
+test "when both carry a sign, the unused one goes back" {
+  var chase = Chase {
+    pursuers: [number_at(1, 0, 4), number_at(9, 3, 4)],
+    floor: [sign_at(:minus, 1, 4), sign_at(:plus, 4, 4)],
+  }
+
+  chase.wait(30)
+  expect chase.lines() == ["9 + 1 = 10"] and chase.floor == [sign_at(:minus, 1, 4)]
+}
+
+test "zero vanishes, and clears the page" {
+  var chase = Chase {
+    pursuers: [number_at(5, 7, 4), number_at(5, 11, 4)],
+    floor: [sign_at(:minus, 8, 4)],
+  }
+
+  chase.wait(22)
+  expect chase.lines() == ["5 − 5 = 0"] and chase.is_cleared()
+}
+
+test "numbers with no sign queue" {
+  var chase = Chase {
+    pursuers: [number_at(1, 0, 4), number_at(9, 1, 4)],
+    floor: [sign_at(:plus, 0, 18)],
+  }
+
+  chase.wait(65)
+  expect chase.working.is_empty() and chase.pursuers.map(each => Int(each.tile.x)) == [4, 5]
+}
+
+test "an answer that grows onto a carrier merges with it at once" {
+  var chase = Chase {
+    pursuers: [number_at(99, 3, 4), number_at(3, 1, 4), number_at(1, 2, 5)],
+    floor: [sign_at(:times, 2, 4), sign_at(:plus, 3, 5)],
+  }
+
+  chase.wait(17)
+  expect chase.lines().is_empty()
+  chase.wait(1)
+  expect chase.lines() == ["3 × 99 = 297", "1 + 297 = 298"]
+}

@@ -1,0 +1,73 @@
+// One number that's loose in the kitchen.
+import big { Integer }
+import ./arithmetic { Operand, Sign }
+import ./chasing { Rule }
+import ./kitchen { Area, Tile }
+
+// A sign, and the tile that it lies on whenever nobody is carrying it.
+pub data Token { sign: Sign, home: Tile }
+
+// Only this module can move a pursuer, and `step_toward` is the only way that it does.
+pub type Pursuer {
+  pub readonly number: Integer,
+  pub readonly tile: Tile,
+  pub readonly carried: Token? = none,
+  // Ticks for which it neither moves nor bites.
+  daze: Size = 0,
+  // Ticks until its next step, once it's awake.
+  rest: Size,
+}
+  // A zero vanishes, and never chases.
+  claim @number.value() != 0
+  // A pursuer keeps its number, and the first sign that it picks up, until it merges.
+  claim every method {
+    @number == old @number and (old @carried is none or @carried == old @carried)
+  }
+  claim every method except [step_toward] { @tile == old @tile }
+
+// Returns none for zero.
+pub fn Pursuer.of(number: Integer, tile: Tile, daze: Size = 0) -> Pursuer? {
+  claim (result is none) == (number.value() == 0)
+  claim if result is some(pursuer) { pursuer.number == number }
+
+  if number.is_zero() { return none }
+  Pursuer { number, tile, daze, rest: chasing.ticks_per_step(number) }
+}
+
+pub fn Pursuer.rule(self) -> Rule { chasing.rule_for(@number) }
+
+pub fn Pursuer.body(self) -> Area { chasing.body(@number, @tile) }
+
+pub fn Pursuer.operand(self) -> Operand { Operand { number: @number, sign: @carried?.sign } }
+
+pub fn Pursuer.touches(self, other: Pursuer) -> Bool { @body().overlaps(other.body()) }
+
+pub fn Pursuer.is_dazed(self) -> Bool { @daze > 0 }
+
+pub fn Pursuer.is_ready_to_step(self) -> Bool { @daze == 0 and @rest == 0 }
+
+pub fn Pursuer.count_down(edit self) {
+  if @daze > 0 { @daze -= 1 } else if @rest > 0 { @rest -= 1 }
+}
+
+pub fn Pursuer.skip_turn(edit self) { @rest = chasing.ticks_per_step(@number) }
+
+pub fn Pursuer.step_toward(edit self, dog: Tile) {
+  claim @tile == chasing.rule_for(@number).step(old @tile, dog)
+
+  @tile = @rule().step(@tile, dog)
+  @rest = chasing.ticks_per_step(@number)
+}
+
+// Returns which of the signs on the floor it would pick up where it's standing.
+pub fn Pursuer.sign_underfoot(self, floor: [Token]) -> Size? {
+  claim if result is some(at) { at < floor.size }
+
+  if @carried is not none { return none }
+  body = @body()
+  floor.find_where(token => body.covers(token.home))
+}
+
+pub fn Pursuer.pick_up(edit self, edit floor: List<Token>) {
+  if @sign_underfoot(floor) is some(at) { @carried = floor.remove(at) }
+}
