@@ -10,12 +10,20 @@ import ./pursuer { Pursuer, Token }
 // A merger's answer needs a moment to gather itself, and so does the player.
 const daze_after_merger = 20
 
+// After a bite, every number stops for long enough that the dog can get clear of the largest.
+const daze_after_bite = 45
+
+pub const max_lives = 3
+
+type Lives = Int where 0 <= it <= max_lives
+
 pub type Chase {
   pub readonly dog: Dog = Dog.new(),
   pub readonly pursuers: List<Pursuer>,
   // The signs that nobody is carrying.
   pub readonly floor: List<Token>,
   pub readonly working: List<Sum> = [],
+  pub readonly lives: Lives = max_lives,
 }
 
 // Scatters a page's numbers and signs around the kitchen.
@@ -39,10 +47,25 @@ pub fn Chase.new(page: Page, edit rng: Rng) -> Chase {
 
 pub fn Chase.is_cleared(self) -> Bool { @pursuers.is_empty() }
 
+pub fn Chase.is_lost(self) -> Bool { @lives == 0 }
+
 pub fn Chase.steer(edit self, direction: Direction) { @dog.steer(direction) }
 
 pub fn Chase.tick(edit self) {
+  // The dog loses one life at a time, and only to a number that's touching it.
+  claim @lives == old @lives
+    or (@lives == old @lives - 1 and @pursuers.any(each => each.body().covers(@dog.tile)))
+
+  if @is_lost() or @is_cleared() { return }
   @dog.tick()
+  @move_numbers()
+  if @pursuers.any(each => each.can_bite(@dog.tile)) {
+    @lives -= 1
+    for edit each in @pursuers { each.stun(daze_after_bite) }
+  }
+}
+
+fn Chase.move_numbers(edit self) {
   for edit each in @pursuers { each.count_down() }
 
   // Mergers reorder the list, so each turn looks afresh for a number that hasn't had its own.

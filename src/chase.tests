@@ -106,3 +106,55 @@ test "an answer that grows onto a carrier merges with it at once" {
   chase.wait(1)
   expect chase.lines() == ["3 × 99 = 297", "1 + 297 = 298"]
 }
+
+test "a bite costs one life, and gives the dog time to get away" {
+  var chase = Chase {
+    pursuers: [number_at(1, 8, 12), number_at(1, 12, 12)],
+    floor: [sign_at(:plus, 0, 18)],
+  }
+
+  chase.wait(6)
+  expect chase.lives == 3
+  chase.wait(1)
+  expect chase.lives == 2
+  chase.wait(daze_after_bite - 1)
+  expect chase.lives == 2 and chase.pursuers[1].tile.x == 11
+}
+
+test "the dog can't run through a number" {
+  var chase = Chase {
+    pursuers: [number_at(9, 8, 12), number_at(1, 0, 4)],
+    floor: [sign_at(:plus, 0, 18)],
+  }
+
+  chase.steer(:left)
+  chase.tick()
+  expect chase.lives == 2
+}
+
+test "an answer that grows on top of the dog doesn't bite until it wakes" {
+  var chase = Chase {
+    pursuers: [number_at(21, 7, 11), number_at(21, 9, 10)],
+    floor: [sign_at(:times, 9, 11)],
+  }
+
+  chase.wait(17)
+  expect chase.lines() == ["21 × 21 = 441"] and chase.pursuers[0].body().covers(chase.dog.tile)
+  chase.wait(daze_after_merger - 1)
+  expect chase.lives == 3
+  chase.wait(1)
+  expect chase.lives == 2
+}
+
+test "the third bite ends the chase" {
+  var chase = Chase {
+    pursuers: [number_at(1, 8, 12), number_at(9, 0, 4)],
+    floor: [sign_at(:plus, 0, 18)],
+  }
+
+  chase.wait(100)
+  expect chase.is_lost()
+  pursuers = copy chase.pursuers
+  chase.wait(100)
+  expect chase.pursuers == pursuers
+}

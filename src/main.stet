@@ -3,10 +3,12 @@
 // Runs the game on the terminal until the player quits.
 import cli
 import io
+import random
 import screen_io { ScreenIo }
 import terminal
 import extra/term_ui as ui
-import ./dog { Dog }
+import ./chase { Chase }
+import ./pages
 import ./view
 
 // The Homework Is Hungry: lure numbers into one another until they cancel to zero.
@@ -16,9 +18,9 @@ data Options is cli.Cli {}
 const time_to_stop = 5s
 
 // Takes over the terminal, runs the view until it ends, and then puts the terminal back.
-fn run_on_screen(edit dog: Dog) -> ui.Ending {
+fn run_on_screen(edit chase: Chase) -> ui.Ending {
   (ending, received) = terminal.full_screen(time_to_stop, screen => with ScreenIo = screen.io() {
-    ui.run(edit dog, (edit draft, edit provider) => with ui.View = edit provider {
+    ui.run(edit chase, (edit draft, edit provider) => with ui.View = edit provider {
       view.show(edit draft)
     })
   })
@@ -30,8 +32,9 @@ fn run_on_screen(edit dog: Dog) -> ui.Ending {
 
 fn main() -> u8 {
   _ = cli.read<Options>("homework") catch e { return cli.report(e) }
-  var dog = Dog.new()
-  ending = run_on_screen(edit dog) catch e {
+  var rng = random.new(1)
+  var chase = Chase.new(pages.write(1, edit rng), edit rng)
+  ending = run_on_screen(edit chase) catch e {
     return io.report(1, "homework: can't use the terminal: {e}")
   }
 

@@ -50,6 +50,10 @@ pub fn Pursuer.count_down(edit self) {
   if @daze > 0 { @daze -= 1 } else if @rest > 0 { @rest -= 1 }
 }
 
+pub fn Pursuer.stun(edit self, ticks: Size) { @daze = max(@daze, ticks) }
+
+pub fn Pursuer.can_bite(self, dog: Tile) -> Bool { @daze == 0 and @body().covers(dog) }
+
 pub fn Pursuer.skip_turn(edit self) { @rest = chasing.ticks_per_step(@number) }
 
 pub fn Pursuer.step_toward(edit self, dog: Tile) {

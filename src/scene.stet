@@ -1,7 +1,9 @@
 // Draws the kitchen and what's in it.
 import extra/tui { Color, Frame, Style }
-import ./dog { Dog }
+import ./chase { Chase }
+import ./chasing { Rule }
 import ./kitchen { Furniture, Tile }
+import ./pursuer { Pursuer }
 
 // Three columns fit a digit with both of its signs, as in -7×.
 const tile_columns = 3
@@ -9,11 +11,30 @@ const tile_columns = 3
 pub const columns = kitchen.side * tile_columns
 pub const rows = kitchen.side
 
-pub fn draw(dog: Dog) -> Frame {
+pub const sign_style = Style { color: :numbered(16), background: :numbered(226), bold: true }
+
+pub table rule_color(rule: Rule) -> Color {
+  :across_first  => :numbered(117)
+  :upright_first => :numbered(120)
+  :zigzag        => :numbered(211)
+}
+
+// Reversed, so that a number is still a solid block on a terminal with no color.
+pub fn number_style(rule: Rule) -> Style {
+  Style { color: rule_color(rule), background: :numbered(16), reverse: true, bold: true }
+}
+
+pub fn draw(chase: Chase) -> Frame {
   var frame = Frame.new((columns, rows))
   draw_floor(edit frame)
   for piece in Furniture.all { draw_furniture(edit frame, piece) }
-  put_tile(edit frame, dog.tile, "🐶~", Style { color: :numbered(223), bold: true })
+  for each in chase.pursuers { draw_trail(edit frame, each, chase.dog.tile) }
+  for token in chase.floor {
+    frame.put(token.home.x * tile_columns, token.home.y, "({token.sign.symbol})", sign_style)
+  }
+
+  for each in chase.pursuers { draw_pursuer(edit frame, each) }
+  put_tile(edit frame, chase.dog.tile, "🐶~", Style { color: :numbered(223), bold: true })
   frame
 }
 
@@ -57,4 +78,68 @@ fn draw_furniture(edit frame: Frame, piece: Furniture) {
     piece.label,
     style,
   )
+}
+
+// Dots show the way that a number will go if the dog stays still. Each rule has its own column of
+// the tile, so trails that cross don't hide each other. An arrow marks the first tile that's clear.
+fn draw_trail(edit frame: Frame, pursuer: Pursuer, dog: Tile) {
+  (rule, body) = (pursuer.rule(), pursuer.body())
+  var from = pursuer.tile
+  for tile in rule.trail(pursuer.tile, dog) {
+    mark = if body.covers(from) { arrow(from, tile) } else { "·" }
+    style = Style { color: rule_color(rule), background: ground_color(tile), bold: true }
+    frame.put(tile.x * tile_columns + trail_column(rule), tile.y, mark, style)
+    from = tile
+  }
+}
+
+table trail_column(rule: Rule) -> Int {
+  :across_first  => 1
+  :upright_first => 0
+  :zigzag        => 2
+}
+
+fn arrow(from: Tile, to: Tile) -> Str {
+  if to.x < from.x { "←" } else if to.x > from.x { "→" } else if to.y < from.y { "↑" } else { "↓" }
+}
+
+fn draw_pursuer(edit frame: Frame, pursuer: Pursuer) {
+  body = pursuer.body()
+  style = Style { ..number_style(pursuer.rule()), dim: pursuer.is_dazed() }
+  (left, width) = (body.left * tile_columns, (body.right - body.left + 1) * tile_columns)
+  for y in body.top..=body.bottom { frame.put(left, y, " ".repeat(width), style) }
+
+  // The last column is kept for the sign.
+  lines = number_lines("{pursuer.number}", width - 1, is_tall: body.bottom > body.top)
+  text_width = lines[0].char_count()
+  start = left + (width - text_width) / 2
+  for row, line in lines { frame.put(start, body.top + row, line, style) }
+  if pursuer.carried is some(token) {
+    frame.put(start + text_width, (body.top + body.bottom) / 2, token.sign.symbol, sign_style)
+  }
+}
+
+// A huge number is written in huge digits, unless it has too many. Then it's wrapped instead.
+fn number_lines(digits: Str, width: Int, is_tall: Bool) -> List<Text> {
+  if not is_tall { return [digits] }
+
+  huge =
+    List.filled_by(3, row => digits.char_list().map(digit => glyph(digit)[row]).join(" ") + " ")
+  if huge[0].char_count() <= width { return huge }
+  if digits.size <= width { return [" ".repeat(digits.size), digits] }
+  digits.bytes.chunks(width).map(chunk => chunk.utf8_lossy())
+}
+
+table glyph(digit: Char) -> [Str; 3] {
+  '0'  => ["┏━┓", "┃ ┃", "┗━┛"]
+  '1'  => ["╺┓ ", " ┃ ", "╺┻╸"]
+  '2'  => ["╺━┓", "┏━┛", "┗━╸"]
+  '3'  => ["╺━┓", " ━┫", "╺━┛"]
+  '4'  => ["╻ ╻", "┗━┫", "  ╹"]
+  '5'  => ["┏━╸", "┗━┓", "╺━┛"]
+  '6'  => ["┏━╸", "┣━┓", "┗━┛"]
+  '7'  => ["╺━┓", "  ┃", "  ╹"]
+  '8'  => ["┏━┓", "┣━┫", "┗━┛"]
+  '9'  => ["┏━┓", "┗━┫", "╺━┛"]
+  else => [" ", "━", " "]
 }

@@ -1,17 +1,17 @@
 // What the screen shows, and what each key does.
 import extra/term_ui as ui
-import ./dog { Dog }
+import ./chase { Chase }
 import ./kitchen { Direction }
 import ./scene
 
 const tick = 40ms
 
 // This runs again after every key or timer, so it changes the state only inside a handler.
-pub fn show(edit dog: Dog) {
-  if pressed_direction() is some(direction) { dog.steer(direction) }
+pub fn show(edit chase: Chase) {
+  if pressed_direction() is some(direction) { chase.steer(direction) }
   if ui.is_pressed(:char('q')) { ui.quit() }
-  if ui.every("tick", tick) { dog.tick() }
-  ui.canvas((edit frame) => frame.put_frame(0, 0, scene.draw(dog)))
+  if ui.every("tick", tick) { chase.tick() }
+  ui.canvas((edit frame) => frame.put_frame(0, 0, scene.draw(chase)))
 }
 
 fn pressed_direction() -> Direction? {

@@ -1,10 +1,17 @@
 // A Session runs the view with no terminal.
+import random
 import ./kitchen { Tile }
+import ./pages
 
-type Screen { dog: Dog = Dog.new(), session: ui.Session = ui.Session.new((80, 24)) }
+fn first_page() -> Chase {
+  var rng = random.new(1)
+  Chase.new(pages.write(1, edit rng), edit rng)
+}
+
+type Screen { chase: Chase, session: ui.Session = ui.Session.new((80, 24)) }
 
 fn Screen.text(edit self) -> Text {
-  @session.render((edit provider) => with ui.View = edit provider { show(edit @dog) }).text()
+  @session.render((edit provider) => with ui.View = edit provider { show(edit @chase) }).text()
 }
 
 // Types the keys, lets some ticks pass, and returns what's then on the screen.
@@ -19,7 +26,7 @@ fn Screen.after(edit self, keys: Str, ticks: Int = 0) -> Text {
 }
 
 test "the kitchen has its furniture and the dog" {
-  var screen = Screen {}
+  var screen = Screen { chase: first_page() }
   expect screen.text().contains(each("fridge", "table", "🐶"))
 }
 
@@ -34,7 +41,7 @@ test "the arrows and WASD move the dog" {
     ("d", 10, 12),
     ("\x1b[C", 10, 12),
   )
-  var screen = Screen {}
+  var screen = Screen { chase: first_page() }
   _ = screen.after(keys, 1)
-  expect screen.dog.tile == Tile { x, y }
+  expect screen.chase.dog.tile == Tile { x, y }
 }

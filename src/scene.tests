@@ -1,0 +1,35 @@
+import big { Integer }
+import ./arithmetic { Sign }
+import ./pursuer { Token }
+
+// The rows of a kitchen that has only this number, on the tile (5, 4).
+fn picture(number: Integer, sign: Sign? = none) -> List<Text> {
+  tile = Tile { x: 5, y: 4 }
+  var pursuer = Pursuer.of(number, tile) else panic("it isn't zero")
+  if sign is some(carried) {
+    var floor: List<Token> = [Token { sign: carried, home: tile }]
+    pursuer.pick_up(edit floor)
+  }
+
+  var frame = Frame.new((columns, rows))
+  draw_trail(edit frame, pursuer, Tile { x: 8, y: 6 })
+  draw_pursuer(edit frame, pursuer)
+  frame.text().lines().map(line => "{line.trim()}")
+}
+
+test "a number is shown with its sign and its trail" {
+  expect picture(Integer.from_int(7), :times)[4..6] == ["7× →  ·  ·", "·"]
+  expect picture(Integer.from_int(-7), :minus)[4].starts_with("-7−")
+  expect picture(Integer.from_int(-42), :plus)[4].starts_with("-42+")
+}
+
+test "a huge number has huge digits" {
+  lines = picture(Integer.from_int(-108), :minus)
+  expect lines[3].starts_with("╺┓  ┏━┓ ┏━┓")
+  expect lines[4].starts_with("━  ┃  ┃ ┃ ┣━┫ −")
+}
+
+test "a number with too many digits for that is still shown in full" {
+  number = Integer.from_int(7).pow(each(9, 30, 60))
+  expect picture(number).join("").replace(" ", "").contains("{number}")
+}
