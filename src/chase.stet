@@ -1,9 +1,10 @@
 // The chase on one page. Time passes only in `tick`, and nothing in it is random.
 import big { Integer }
 import random { Rng }
-import ./arithmetic { Sum }
+import ./arithmetic { Sign, Sum }
+import ./chasing
 import ./dog { Dog }
-import ./kitchen { Direction }
+import ./kitchen { Direction, Tile }
 import ./pages { Page }
 import ./pursuer { Pursuer, Token }
 
@@ -13,16 +14,30 @@ const daze_after_merger = 20
 // After a bite, every number stops for long enough that the dog can get clear of the largest.
 const daze_after_bite = 45
 
+// A twin waits at its entrance, so that the player sees it arrive.
+const daze_on_arrival = 40
+
 pub const max_lives = 3
 
 type Lives = Int where 0 <= it <= max_lives
+
+// A line of the working: a merger, or a correction that the homework sent in.
+pub type Line = merger(Sum) | extra_twin(Integer) | extra_minus
+
+pub fn Line.text(self) -> Text {
+  match self {
+    :merger(sum) => sum.text()
+    :extra_twin(number) => "Correction: another {number}"
+    :extra_minus => "Correction: another −"
+  }
+}
 
 pub type Chase {
   pub readonly dog: Dog = Dog.new(),
   pub readonly pursuers: List<Pursuer>,
   // The signs that nobody is carrying.
   pub readonly floor: List<Token>,
-  pub readonly working: List<Sum> = [],
+  pub readonly working: List<Line> = [],
   pub readonly lives: Lives = max_lives,
 }
 
@@ -49,6 +64,8 @@ pub fn Chase.is_cleared(self) -> Bool { @pursuers.is_empty() }
 
 pub fn Chase.is_lost(self) -> Bool { @lives == 0 }
 
+pub fn Chase.needed_correcting(self) -> Bool { @working.any(line => line is not :merger(_)) }
+
 pub fn Chase.steer(edit self, direction: Direction) { @dog.steer(direction) }
 
 pub fn Chase.tick(edit self) {
@@ -59,6 +76,7 @@ pub fn Chase.tick(edit self) {
   if @is_lost() or @is_cleared() { return }
   @dog.tick()
   @move_numbers()
+  @correct()
   if @pursuers.any(each => each.can_bite(@dog.tile)) {
     @lives -= 1
     for edit each in @pursuers { each.stun(daze_after_bite) }
@@ -129,5 +147,41 @@ fn Chase.collide(edit self, a: Size, b: Size) {
     @pursuers.push(answer)
   }
 
-  @working.push(sum)
+  @working.push(:merger(sum))
+}
+
+// Once wrong sums have left nothing that can merge, the homework sends in what's missing. Every
+// merger uses up a sign, and only minus signs are ever added, so the page does come to an end.
+fn Chase.correct(edit self) {
+  // Unless the page is cleared, there are two numbers and a sign to merge them with.
+  claim @pursuers.size != 1
+  claim @pursuers.is_empty() or @floor.size > 0 or @pursuers.any(each => each.carried is not none)
+
+  if @is_cleared() { return }
+  if @pursuers.size == 1 {
+    lone = @pursuers[0]
+    twin = Pursuer.of(lone.number, far_entrance(lone.tile, @dog.tile), daze_on_arrival)
+      else panic("no pursuer is zero")
+    @working.push(:extra_twin(twin.number))
+    @pursuers.push(twin)
+    if not @signs().has(:minus) { @add_minus() }
+  } else if @floor.is_empty() and @pursuers.all(each => each.carried is none) {
+    @add_minus()
+  }
+}
+
+// The signs that are still in play, whether on the floor or carried.
+fn Chase.signs(self) -> List<Sign> {
+  @floor.map(token => token.sign) + @pursuers.filter_map(each => each.carried?.sign)
+}
+
+// No other sign lies on the mat, since a minus is only added when there's none.
+fn Chase.add_minus(edit self) {
+  @floor.push(Token { sign: :minus, home: kitchen.mat })
+  @working.push(:extra_minus)
+}
+
+fn far_entrance(number: Tile, dog: Tile) -> Tile {
+  kitchen.entrances.max_by(tile => min(chasing.distance(tile, number), chasing.distance(tile, dog)))
+    else panic("the kitchen has entrances")
 }

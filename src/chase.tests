@@ -1,5 +1,3 @@
-import ./arithmetic { Sign }
-import ./kitchen { Tile }
 import ./pages { PageNumber }
 
 fn number_at(number: Int, x: kitchen.Coordinate, y: kitchen.Coordinate) -> Pursuer {
@@ -15,6 +13,10 @@ fn Chase.wait(edit self, ticks: Int) {
 }
 
 fn Chase.lines(self) -> List<Text> { @working.map(line => line.text()) }
+
+fn Chase.sums(self) -> List<Text> {
+  @working.filter(line => line is :merger(_)).map(line => line.text())
+}
 
 fn Chase.numbers(self) -> List<Text> { @pursuers.map(each => "{each.number}") }
 
@@ -46,13 +48,13 @@ test "small numbers outrun large ones" {
 
 test "a number carries the first sign that it runs over into its next collision" {
   var chase = Chase {
-    pursuers: [number_at(9, 4, 4), number_at(1, 0, 4)],
+    pursuers: [number_at(9, 4, 4), number_at(1, 0, 4), number_at(8, 18, 18)],
     floor: [sign_at(:times, 2, 4), sign_at(:minus, 1, 4)],
   }
 
   chase.wait(45)
-  expect chase.lines() == ["1 − 9 = -8"] and chase.numbers() == ["-8"]
-  expect chase.floor == [sign_at(:times, 2, 4)] and chase.pursuers[0].carried is none
+  expect chase.sums() == ["1 − 9 = -8"] and chase.numbers() == ["8", "-8"]
+  expect chase.floor == [sign_at(:times, 2, 4)] and chase.pursuers[1].carried is none
 }
 
 test "a carrier that's run into from behind is still written first" {
@@ -62,7 +64,7 @@ test "a carrier that's run into from behind is still written first" {
   }
 
   chase.wait(30)
-  expect chase.lines() == ["9 − 1 = 8"]
+  expect chase.sums() == ["9 − 1 = 8"]
 }
 
 test "when both carry a sign, the unused one goes back" {
@@ -72,7 +74,7 @@ test "when both carry a sign, the unused one goes back" {
   }
 
   chase.wait(30)
-  expect chase.lines() == ["9 + 1 = 10"] and chase.floor == [sign_at(:minus, 1, 4)]
+  expect chase.sums() == ["9 + 1 = 10"] and chase.floor == [sign_at(:minus, 1, 4)]
 }
 
 test "zero vanishes, and clears the page" {
@@ -82,7 +84,7 @@ test "zero vanishes, and clears the page" {
   }
 
   chase.wait(22)
-  expect chase.lines() == ["5 − 5 = 0"] and chase.is_cleared()
+  expect chase.sums() == ["5 − 5 = 0"] and chase.is_cleared()
 }
 
 test "numbers with no sign queue" {
@@ -102,9 +104,9 @@ test "an answer that grows onto a carrier merges with it at once" {
   }
 
   chase.wait(17)
-  expect chase.lines().is_empty()
+  expect chase.sums().is_empty()
   chase.wait(1)
-  expect chase.lines() == ["3 × 99 = 297", "1 + 297 = 298"]
+  expect chase.sums() == ["3 × 99 = 297", "1 + 297 = 298"]
 }
 
 test "a bite costs one life, and gives the dog time to get away" {
@@ -139,7 +141,7 @@ test "an answer that grows on top of the dog doesn't bite until it wakes" {
   }
 
   chase.wait(17)
-  expect chase.lines() == ["21 × 21 = 441"] and chase.pursuers[0].body().covers(chase.dog.tile)
+  expect chase.sums() == ["21 × 21 = 441"] and chase.pursuers[0].body().covers(chase.dog.tile)
   chase.wait(daze_after_merger - 1)
   expect chase.lives == 3
   chase.wait(1)
@@ -157,4 +159,42 @@ test "the third bite ends the chase" {
   pursuers = copy chase.pursuers
   chase.wait(100)
   expect chase.pursuers == pursuers
+}
+
+test "a lone number gets a twin, and a minus if there's none" {
+  var chase = Chase {
+    pursuers: [number_at(5, 7, 4), number_at(5, 11, 4)],
+    floor: [sign_at(:times, 8, 4)],
+  }
+
+  chase.wait(22)
+  expect chase.lines() == ["5 × 5 = 25", "Correction: another 25", "Correction: another −"]
+  expect chase.numbers() == ["25", "25"] and chase.floor == [sign_at(:minus, 9, 12)]
+  expect chase.needed_correcting()
+}
+
+test "a minus that's already there isn't doubled" {
+  var chase = Chase {
+    pursuers: [number_at(5, 7, 4), number_at(5, 11, 4)],
+    floor: [sign_at(:plus, 8, 4), sign_at(:minus, 0, 18)],
+  }
+
+  chase.wait(22)
+  expect chase.lines() == ["5 + 5 = 10", "Correction: another 10"]
+}
+
+test "numbers that have used up their signs get a minus" {
+  var chase = Chase {
+    pursuers: [number_at(5, 7, 4), number_at(5, 11, 4), number_at(9, 0, 18)],
+    floor: [sign_at(:plus, 8, 4)],
+  }
+
+  chase.wait(22)
+  expect chase.lines() == ["5 + 5 = 10", "Correction: another −"]
+}
+
+test "a twin arrives clear of the dog and of the other number" (number: Tile, dog: Tile) {
+  huge = Integer.from_int(1_000_000)
+  arrival = chasing.body(huge, far_entrance(number, dog))
+  expect not arrival.covers(dog) and not arrival.overlaps(chasing.body(huge, number))
 }
