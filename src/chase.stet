@@ -53,6 +53,8 @@ pub fn Chase.new(page: Page, edit rng: Rng) -> Chase {
     pursuers.push(Pursuer.of(Integer.from_int(number), tile) else panic("no page has a zero"))
   }
 
+  // A sign that's already on a number's trail might be picked up before the dog could do anything.
+  spots.sort_by(spot => pursuers.any(each => each.is_heading_over(spot, kitchen.mat)))
   for at, sign in page.signs() {
     floor.push(Token { sign, home: spots.get(at) else panic("there's a spot for each sign") })
   }
@@ -68,7 +70,14 @@ pub fn Chase.needed_correcting(self) -> Bool { @working.any(line => line is not 
 
 pub fn Chase.steer(edit self, direction: Direction) { @dog.steer(direction) }
 
+spec fn Chase.has_something_to_merge(self) -> Bool {
+  @pursuers.size >= 2 and (@floor.size > 0 or any each in @pursuers { each.carried is not none })
+}
+
 pub fn Chase.tick(edit self) {
+  // Play never reaches a dead end.
+  claim old @lives == 0 or @pursuers.is_empty() or @has_something_to_merge()
+
   // The dog loses one life at a time, and only to a number that's touching it.
   claim @lives == old @lives
     or (@lives == old @lives - 1 and @pursuers.any(each => each.body().covers(@dog.tile)))
@@ -112,7 +121,7 @@ fn is_blocked(pursuers: [Pursuer], mover: Size, moved: Pursuer) -> Bool {
 
   before = pursuers[mover]
   pursuers.any(
-    other => other.carried is none and moved.touches(other) and not before.touches(other)
+    other => other.carried is none and moved.overlaps(other) and not before.overlaps(other)
   )
 }
 
@@ -153,14 +162,10 @@ fn Chase.collide(edit self, a: Size, b: Size) {
 // Once wrong sums have left nothing that can merge, the homework sends in what's missing. Every
 // merger uses up a sign, and only minus signs are ever added, so the page does come to an end.
 fn Chase.correct(edit self) {
-  // Unless the page is cleared, there are two numbers and a sign to merge them with.
-  claim @pursuers.size != 1
-  claim @pursuers.is_empty() or @floor.size > 0 or @pursuers.any(each => each.carried is not none)
-
   if @is_cleared() { return }
   if @pursuers.size == 1 {
     lone = @pursuers[0]
-    twin = Pursuer.of(lone.number, far_entrance(lone.tile, @dog.tile), daze_on_arrival)
+    twin = Pursuer.of(lone.number, entrance_for_twin(lone, @dog.tile), daze_on_arrival)
       else panic("no pursuer is zero")
     @working.push(:extra_twin(twin.number))
     @pursuers.push(twin)
@@ -181,7 +186,10 @@ fn Chase.add_minus(edit self) {
   @working.push(:extra_minus)
 }
 
-fn far_entrance(number: Tile, dog: Tile) -> Tile {
-  kitchen.entrances.max_by(tile => min(chasing.distance(tile, number), chasing.distance(tile, dog)))
-    else panic("the kitchen has entrances")
+// Chooses an entrance that has room for the twin, and of those, the farthest from the dog.
+fn entrance_for_twin(lone: Pursuer, dog: Tile) -> Tile {
+  kitchen.entrances.max_by(tile => {
+    body = chasing.body(lone.number, tile)
+    (not body.touches(lone.body()) and not body.covers(dog), chasing.distance(tile, dog))
+  }) else panic("the kitchen has entrances")
 }

@@ -35,46 +35,49 @@ test "a page's numbers and signs are all laid out, apart" (number: PageNumber, s
 
   for token in chase.floor {
     expect token.home.is_floor()
+    expect not chase.pursuers.any(each => each.is_heading_over(token.home, chase.dog.tile))
     expect chase.floor.count(other => other.home.x == token.home.x or other.home.y == token.home.y)
       == 1
   }
 }
 
 test "small numbers outrun large ones" {
-  var chase = Chase { pursuers: [number_at(1, 0, 4), number_at(9, 0, 5)], floor: [] }
+  var chase = Chase { pursuers: [number_at(1, 0, 12), number_at(9, 18, 12)], floor: [] }
   chase.wait(30)
-  expect chase.pursuers.map(each => Int(each.tile.x)) == [4, 2]
+  expect chase.pursuers.map(each => Int(each.tile.x)) == [4, 16]
 }
 
 test "a number carries the first sign that it runs over into its next collision" {
   var chase = Chase {
-    pursuers: [number_at(9, 4, 4), number_at(1, 0, 4), number_at(8, 18, 18)],
-    floor: [sign_at(:times, 2, 4), sign_at(:minus, 1, 4)],
+    pursuers: [number_at(9, 4, 12), number_at(1, 0, 12), number_at(8, 18, 0)],
+    floor: [sign_at(:times, 2, 12), sign_at(:minus, 1, 12)],
   }
 
-  chase.wait(45)
+  chase.wait(35)
   expect chase.sums() == ["1 − 9 = -8"] and chase.numbers() == ["8", "-8"]
-  expect chase.floor == [sign_at(:times, 2, 4)] and chase.pursuers[1].carried is none
+  expect chase.floor == [sign_at(:times, 2, 12)] and chase.pursuers[1].carried is none
 }
 
 test "a carrier that's run into from behind is still written first" {
   var chase = Chase {
-    pursuers: [number_at(1, 0, 4), number_at(9, 3, 4)],
-    floor: [sign_at(:minus, 4, 4)],
+    pursuers: [number_at(1, 0, 12), number_at(9, 4, 12)],
+    floor: [sign_at(:minus, 5, 12)],
   }
 
-  chase.wait(30)
+  chase.wait(27)
+  expect chase.sums().is_empty()
+  chase.wait(1)
   expect chase.sums() == ["9 − 1 = 8"]
 }
 
 test "when both carry a sign, the unused one goes back" {
   var chase = Chase {
-    pursuers: [number_at(1, 0, 4), number_at(9, 3, 4)],
-    floor: [sign_at(:minus, 1, 4), sign_at(:plus, 4, 4)],
+    pursuers: [number_at(1, 0, 12), number_at(9, 4, 12)],
+    floor: [sign_at(:minus, 1, 12), sign_at(:plus, 5, 12)],
   }
 
-  chase.wait(30)
-  expect chase.sums() == ["9 + 1 = 10"] and chase.floor == [sign_at(:minus, 1, 4)]
+  chase.wait(28)
+  expect chase.sums() == ["9 + 1 = 10"] and chase.floor == [sign_at(:minus, 1, 12)]
 }
 
 test "zero vanishes, and clears the page" {
@@ -89,7 +92,7 @@ test "zero vanishes, and clears the page" {
 
 test "numbers with no sign queue" {
   var chase = Chase {
-    pursuers: [number_at(1, 0, 4), number_at(9, 1, 4)],
+    pursuers: [number_at(1, 0, 12), number_at(9, 1, 12)],
     floor: [sign_at(:plus, 0, 18)],
   }
 
@@ -99,8 +102,8 @@ test "numbers with no sign queue" {
 
 test "an answer that grows onto a carrier merges with it at once" {
   var chase = Chase {
-    pursuers: [number_at(99, 3, 4), number_at(3, 1, 4), number_at(1, 2, 5)],
-    floor: [sign_at(:times, 2, 4), sign_at(:plus, 3, 5)],
+    pursuers: [number_at(1, 0, 12), number_at(3, 3, 12), number_at(99, 6, 12)],
+    floor: [sign_at(:plus, 1, 12), sign_at(:times, 4, 12)],
   }
 
   chase.wait(17)
@@ -193,8 +196,93 @@ test "numbers that have used up their signs get a minus" {
   expect chase.lines() == ["5 + 5 = 10", "Correction: another −"]
 }
 
-test "a twin arrives clear of the dog and of the other number" (number: Tile, dog: Tile) {
-  huge = Integer.from_int(1_000_000)
-  arrival = chasing.body(huge, far_entrance(number, dog))
-  expect not arrival.covers(dog) and not arrival.overlaps(chasing.body(huge, number))
+test "a twin arrives clear of the dog and of the other number, wherever they are" {
+  tiles = List.filled_by(kitchen.side * kitchen.side, at => Tile {
+    x: at % kitchen.side,
+    y: at / kitchen.side,
+  })
+
+  for tile in tiles {
+    lone = number_at(1_000_000, tile.x, tile.y)
+    for dog in tiles {
+      arrival = chasing.body(lone.number, entrance_for_twin(lone, dog))
+      expect not arrival.covers(dog) and not arrival.touches(lone.body())
+    }
+  }
+}
+
+// Runs about at random for a minute, and calls `check` with the chase before and after each tick.
+fn watch(number: PageNumber, seed: Int, check: fn(Chase, Chase)) {
+  var rng = random.new(seed)
+  var chase = Chase.new(pages.write(number, edit rng), edit rng)
+  var key: Direction? = none
+  for _ in 0..1500 {
+    if rng.chance(0.1) { key = Direction.all.get(rng.below(6)) }
+    if key is some(direction) { chase.steer(direction) }
+    chase.lives = max_lives  // Otherwise most runs would end before their first merger.
+    before = copy chase
+    chase.tick()
+    check(before, chase)
+  }
+}
+
+fn cross_out<T: Equal>(edit items: List<T>, item: T) {
+  _ = items.remove(items.find(item) else panic("the working uses something that wasn't there"))
+}
+
+test "the working accounts for every number and sign" (number: PageNumber, seed: Int) {
+  watch(number, seed, (before, after) => {
+    var numbers = before.numbers(), signs = before.signs()
+    expect after.working[..before.working.size] == before.working
+    for line in after.working[before.working.size..] {
+      match line {
+        :merger(sum) => {
+          cross_out(edit numbers, "{sum.left}")
+          cross_out(edit numbers, "{sum.right}")
+          cross_out(edit signs, sum.sign)
+          if "{sum.answer}" != "0" { numbers.push("{sum.answer}") }
+        }
+        :extra_twin(twin) => {
+          expect numbers == ["{twin}"]
+          numbers.push("{twin}")
+        }
+        :extra_minus => signs.push(:minus)
+      }
+    }
+
+    expect numbers.sorted() == after.numbers().sorted()
+    expect signs.sorted_by(sign => sign.rank) == after.signs().sorted_by(sign => sign.rank)
+  })
+}
+
+test "numbers keep to their trails and their speeds" (number: PageNumber, seed: Int) {
+  var still_for = List.filled(kitchen.entrances.size, 0)
+  watch(number, seed, (before, after) => {
+    if after.working.size > before.working.size {
+      still_for = List.filled(kitchen.entrances.size, 99)  // A merger renumbers them.
+      return
+    }
+
+    for at, now in after.pursuers {
+      was = before.pursuers[at]
+      still_for[at] += 1
+      if now.tile != was.tile {
+        expect now.tile == was.rule().trail(was.tile, after.dog.tile)[0]
+        expect still_for[at] >= chasing.ticks_per_step(now.number)
+        still_for[at] = 0
+      }
+    }
+  })
+}
+
+test "a carrier never touches a number, nor a sign another" (number: PageNumber, seed: Int) {
+  watch(number, seed, (_, after) => {
+    for carrier in after.pursuers {
+      if carrier.carried is not none {
+        expect after.pursuers.count(other => other.touches(carrier)) == 1
+      }
+    }
+
+    expect Set.of(after.floor.map(token => token.home)).size == after.floor.size
+  })
 }

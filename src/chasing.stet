@@ -3,10 +3,13 @@ import big { Integer }
 import ./kitchen { Area, Tile }
 
 // `who` and `how` are shown beside the kitchen.
-pub table Rule  | who: Str   | how: Str {
-  across_first  | "odd"      | "↔ then ↕"
-  upright_first | "even"     | "↕ then ↔"
-  zigzag        | "negative" | "zigzag"
+//
+// No rule favors one axis. Twins that always went across first, say, could get into one column and
+// then march side by side for ever, meeting only on top of the dog.
+pub table Rule | who: Str | how: Str {
+  line_up      | "odd"    | "short way first"
+  diagonal     | "even"   | "diagonal first"
+  zigzag       | "neg"    | "long way first"
 }
 
 pub fn rule_for(number: Integer) -> Rule {
@@ -14,43 +17,44 @@ pub fn rule_for(number: Integer) -> Rule {
     == if number.value() < 0 {
       :zigzag
     } else if number.value() % 2 == 1 {
-      :across_first
+      :line_up
     } else {
-      :upright_first
+      :diagonal
     }
 
   if number.compare(Integer.from_int(0)) < 0 { return :zigzag }
-  if number.magnitude.is_odd() { :across_first } else { :upright_first }
+  if number.magnitude.is_odd() { :line_up } else { :diagonal }
 }
 
 pub fn distance(a: Tile, b: Tile) -> Int { (a.x - b.x).abs() + (a.y - b.y).abs() }
 
 // Returns the next tile on the way to the dog. Numbers are ink, so furniture doesn't stop them.
 pub fn Rule.step(self, from: Tile, dog: Tile) -> Tile {
-  // A number never jumps, dawdles or backs away.
-  claim if from == dog {
-    result == from
-  } else {
-    distance(from, result) == 1 and distance(result, dog) == distance(from, dog) - 1
-  }
+  // A number never jumps, backs away or dawdles.
+  claim (result.x - from.x).abs() <= 1 and (result.y - from.y).abs() <= 1
+  claim distance(result, dog) == distance(from, dog) - distance(from, result)
+  claim (result == from) == (from == dog)
 
-  claim match self {
-    :across_first => (result.x != from.x) == (from.x != dog.x)
-    :upright_first => (result.y != from.y) == (from.y != dog.y)
-    :zigzag => (result.y != from.y) == ((dog.y - from.y).abs() > (dog.x - from.x).abs())
+  // That leaves a choice only while it's in neither the dog's row nor its column.
+  claim if from.x != dog.x and from.y != dog.y {
+    match self {
+      :line_up => distance(from, result) == 1
+        and (result.x != from.x) == ((dog.x - from.x).abs() <= (dog.y - from.y).abs())
+      :diagonal => distance(from, result) == 2
+      :zigzag => distance(from, result) == 1
+        and (result.x != from.x) == ((dog.x - from.x).abs() >= (dog.y - from.y).abs())
+    }
   }
 
   (dx, dy) = (dog.x - from.x, dog.y - from.y)
-  goes_across = match self {
-    :across_first => dx != 0
-    :upright_first => dy == 0
-    :zigzag => dx.abs() >= dy.abs()
-  }
+  both = Tile { x: from.x + dx.sign(), y: from.y + dy.sign() }
+  if dx == 0 or dy == 0 { return both }
 
-  if goes_across {
-    Tile { ..from, x: from.x + dx.sign() }
-  } else {
-    Tile { ..from, y: from.y + dy.sign() }
+  (across, upright) = (Tile { ..from, x: both.x }, Tile { ..from, y: both.y })
+  match self {
+    :line_up => if dx.abs() <= dy.abs() { across } else { upright }
+    :diagonal => both
+    :zigzag => if dx.abs() >= dy.abs() { across } else { upright }
   }
 }
 

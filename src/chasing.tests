@@ -1,17 +1,19 @@
 fn trail_of(number: Int) -> List<(Int, Int)> {
   rule = rule_for(Integer.from_int(number))
-  rule.trail(Tile { x: 0, y: 0 }, Tile { x: 2, y: 2 }).map(tile => (Int(tile.x), Int(tile.y)))
+  rule.trail(Tile { x: 0, y: 0 }, Tile { x: 4, y: 2 }).map(tile => (Int(tile.x), Int(tile.y)))
 }
 
-test "odd numbers go across first, even ones up or down first, and negative ones zigzag" {
-  expect trail_of(each(1, 7, 101)) == [(1, 0), (2, 0), (2, 1), (2, 2)]
-  expect trail_of(each(2, 64)) == [(0, 1), (0, 2), (1, 2), (2, 2)]
-  expect trail_of(each(-1, -8)) == [(1, 0), (1, 1), (2, 1), (2, 2)]
+test "odd numbers go the short way first, even ones diagonally, and negative ones the long way" {
+  expect trail_of(each(1, 7, 101)) == [(0, 1), (0, 2), (1, 2), (2, 2), (3, 2), (4, 2)]
+  expect trail_of(each(2, 64)) == [(1, 1), (2, 2), (3, 2), (4, 2)]
+  expect trail_of(each(-1, -8)) == [(1, 0), (2, 0), (3, 0), (3, 1), (4, 1), (4, 2)]
 }
 
 test "a trail is a shortest way to the dog" (rule: Rule, from: Tile, dog: Tile) {
   trail = rule.trail(from, dog)
-  expect trail.size == distance(from, dog) and (trail.last() else from) == dog
+  (across, upright) = ((from.x - dog.x).abs(), (from.y - dog.y).abs())
+  expect trail.size == if rule is :diagonal { max(across, upright) } else { across + upright }
+  expect (trail.last() else from) == dog
 }
 
 test "speed depends on size, and not on which side of zero a number is" {

@@ -30,6 +30,14 @@ pub fn Area.overlaps(self, other: Area) -> Bool {
   @left <= other.right and other.left <= @right and @top <= other.bottom and other.top <= @bottom
 }
 
+// True if they overlap, or meet at an edge or a corner.
+pub fn Area.touches(self, other: Area) -> Bool {
+  @left <= other.right + 1
+    and other.left <= @right + 1
+    and @top <= other.bottom + 1
+    and other.top <= @bottom + 1
+}
+
 pub table Furniture | label: Str | area: Area {
   fridge            | "fridge"   | Area { left: 0, top: 0, right: 2, bottom: 2 }
   sink              | "sink"     | Area { left: 7, top: 0, right: 11, bottom: 1 }

@@ -74,7 +74,7 @@ pub fn write(number: PageNumber, edit rng: Rng) -> Page {
     9 => Page {
       title: "Long multiplication",
       tip: "Something huge has got out. It picks up any sign that it touches.",
-      exercises: [chain(middle, [(:plus, high), (:times, rng.between(11, 15))])],
+      exercises: [chain(high, [(:times, rng.between(15, 19))])],
     }
     10 => Page {
       title: "The exam",

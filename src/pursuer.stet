@@ -40,7 +40,13 @@ pub fn Pursuer.body(self) -> Area { chasing.body(@number, @tile) }
 
 pub fn Pursuer.operand(self) -> Operand { Operand { number: @number, sign: @carried?.sign } }
 
-pub fn Pursuer.touches(self, other: Pursuer) -> Bool { @body().overlaps(other.body()) }
+pub fn Pursuer.touches(self, other: Pursuer) -> Bool { @body().touches(other.body()) }
+
+pub fn Pursuer.overlaps(self, other: Pursuer) -> Bool { @body().overlaps(other.body()) }
+
+pub fn Pursuer.is_heading_over(self, spot: Tile, dog: Tile) -> Bool {
+  @rule().trail(@tile, dog).any(tile => chasing.body(@number, tile).covers(spot))
+}
 
 pub fn Pursuer.is_dazed(self) -> Bool { @daze > 0 }
 

@@ -14,9 +14,9 @@ pub const rows = kitchen.side
 pub const sign_style = Style { color: :numbered(16), background: :numbered(226), bold: true }
 
 pub table rule_color(rule: Rule) -> Color {
-  :across_first  => :numbered(117)
-  :upright_first => :numbered(120)
-  :zigzag        => :numbered(211)
+  :line_up  => :numbered(117)
+  :diagonal => :numbered(120)
+  :zigzag   => :numbered(211)
 }
 
 // Reversed, so that a number is still a solid block on a terminal with no color.
@@ -94,14 +94,14 @@ fn draw_trail(edit frame: Frame, pursuer: Pursuer, dog: Tile) {
 }
 
 table trail_column(rule: Rule) -> Int {
-  :across_first  => 1
-  :upright_first => 0
-  :zigzag        => 2
+  :line_up  => 1
+  :diagonal => 0
+  :zigzag   => 2
 }
 
-fn arrow(from: Tile, to: Tile) -> Str {
-  if to.x < from.x { "←" } else if to.x > from.x { "→" } else if to.y < from.y { "↑" } else { "↓" }
-}
+const arrows: [[Str; 3]; 3] = [["↖", "↑", "↗"], ["←", "·", "→"], ["↙", "↓", "↘"]]
+
+fn arrow(from: Tile, to: Tile) -> Str { arrows[to.y - from.y + 1][to.x - from.x + 1] }
 
 fn draw_pursuer(edit frame: Frame, pursuer: Pursuer) {
   body = pursuer.body()

@@ -18,7 +18,7 @@ fn picture(number: Integer, sign: Sign? = none) -> List<Text> {
 }
 
 test "a number is shown with its sign and its trail" {
-  expect picture(Integer.from_int(7), :times)[4..6] == ["7× →  ·  ·", "·"]
+  expect picture(Integer.from_int(7), :times)[4..7] == ["7×", "↓", "·  ·  ·  ·"]
   expect picture(Integer.from_int(-7), :minus)[4].starts_with("-7−")
   expect picture(Integer.from_int(-42), :plus)[4].starts_with("-42+")
 }
