@@ -66,8 +66,6 @@ pub fn Chase.is_cleared(self) -> Bool { @pursuers.is_empty() }
 
 pub fn Chase.is_lost(self) -> Bool { @lives == 0 }
 
-pub fn Chase.needed_correcting(self) -> Bool { @working.any(line => line is not :merger(_)) }
-
 pub fn Chase.steer(edit self, direction: Direction) { @dog.steer(direction) }
 
 spec fn Chase.has_something_to_merge(self) -> Bool {

@@ -173,7 +173,6 @@ test "a lone number gets a twin, and a minus if there's none" {
   chase.wait(22)
   expect chase.lines() == ["5 × 5 = 25", "Correction: another 25", "Correction: another −"]
   expect chase.numbers() == ["25", "25"] and chase.floor == [sign_at(:minus, 9, 12)]
-  expect chase.needed_correcting()
 }
 
 test "a minus that's already there isn't doubled" {

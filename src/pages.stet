@@ -1,6 +1,6 @@
 // The ten pages of the homework. Each has its own shape of exercise, with numbers from the seed.
 import random { Rng }
-import ./arithmetic { Sign }
+import ./arithmetic { Sign, Sum }
 import ./exercise { Ending, Exercise, Link }
 
 pub const count = 10
@@ -18,6 +18,8 @@ pub data Page {
 pub fn Page.numbers(self) -> List<Int> { @exercises.flat_map(each => each.numbers()) }
 
 pub fn Page.signs(self) -> List<Sign> { @exercises.flat_map(each => each.signs()) + @decoys }
+
+pub fn Page.answer(self) -> List<Sum> { @exercises.flat_map(each => each.answer()) }
 
 fn chain(first: Int, links: [(Sign, Int)], ending: Ending = :subtract_twin) -> Exercise {
   Exercise.ending_in_zero(first, links.map(((sign, number)) => Link { sign, number }), ending)

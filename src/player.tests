@@ -1,17 +1,17 @@
 // A page that works on paper might still be impossible to play. So this searches for key presses,
 // at a person's pace, that give each page's own answer with no bite and no correction.
-import random { Rng }
+import random
 import ./arithmetic { Sum }
 import ./chase { Chase }
 import ./chasing { distance }
 import ./kitchen { Direction }
-import ./pages
+import ./pages { Page }
 
 // Five key presses a second.
-const ticks_per_key = 5
+pub const ticks_per_key = 5
 const max_seconds = 120
 
-const keys: List<Direction?> = [none, :up, :down, :left, :right]
+const choices: List<Direction?> = [none, :up, :down, :left, :right]
 
 fn is_on_track(state: Chase, answer: [Sum]) -> Bool {
   state.lives == chase.max_lives
@@ -42,35 +42,39 @@ fn work_left(state: Chase, answer: [Sum]) -> Int {
     + (answer.filter_map(sum => distance_to(state, sum)).min() else 99)
 }
 
+data Attempt { state: Chase, keys: List<Direction?>, score: Int }
+
 // A beam search, which keeps the most promising chase for each patch that the dog could be in.
-fn can_clear(start: Chase, answer: [Sum], edit rng: Rng) -> Bool {
-  var beam: List<Chase> = [start]
+pub fn find_keys(start: Chase, page: Page) -> List<Direction?>? {
+  answer = page.answer()
+  var rng = random.new(0)
+  var beam: List<Attempt> = [Attempt { state: start, keys: [], score: 0 }]
   for _ in 0..max_seconds * 5 {
-    var best = Map<(Int, Int), (Int, Chase)>()
-    for state in beam {
-      for key in keys {
-        var next = copy state
+    var best = Map<(Int, Int), Attempt>()
+    for attempt in beam {
+      for key in choices {
+        var next = copy attempt.state
         if key is some(direction) { next.steer(direction) }
         for _ in 0..ticks_per_key { next.tick() }
         if not is_on_track(next, answer) { continue }
-        if next.is_cleared() { return true }
+        if next.is_cleared() { return attempt.keys + [key] }
 
         score = work_left(next, answer) + rng.below(6)
         patch = (next.dog.tile.x / 2, next.dog.tile.y / 2)
-        if best.get(patch) is some((known, _)) and known <= score { continue }
-        best[patch] = (score, next)
+        if best.get(patch) is some(known) and known.score <= score { continue }
+        best[patch] = Attempt { state: next, keys: attempt.keys + [key], score }
       }
     }
 
-    beam = best.values().map(((_, state)) => state)
+    beam = best.values()
   }
 
-  false
+  none
 }
 
 test "every page can be played perfectly" {
   var rng = random.new(each(0..3))
   page = pages.write(each(1..=pages.count), edit rng)
   start = Chase.new(page, edit rng)
-  expect can_clear(start, page.exercises.flat_map(exercise => exercise.answer()), edit rng)
+  expect find_keys(start, page) is not none
 }

@@ -1,0 +1,99 @@
+// The whole homework: which page is out, and how the earlier ones went.
+import random
+import ./chase { Chase, Line }
+import ./kitchen { Direction }
+import ./pages { Page, PageNumber }
+
+pub const stars_per_page = 3
+
+// A page that was cleared.
+pub data Marked { number: PageNumber, title: Text, working: List<Line>, was_bitten: Bool }
+
+pub fn Marked.was_corrected(self) -> Bool { @working.any(line => line is not :merger(_)) }
+
+// One star for clearing the page, one for no corrections, and one for no bites.
+pub fn Marked.stars(self) -> Size {
+  1 + [@was_corrected(), @was_bitten].count(fault => not fault)
+}
+
+pub type Phase =
+  | waiting  // for the first move, so that the player can think
+  | running
+  | paused
+  | eaten
+  | cleared(Marked)
+  | finished
+
+pub type Game {
+  pub readonly seed: Int,
+  pub readonly number: PageNumber,
+  pub readonly page: Page,
+  pub readonly chase: Chase,
+  pub readonly phase: Phase = :waiting,
+  pub readonly shows_answer: Bool = false,
+  // Every clearing, in order. A page that's done again is here twice.
+  pub readonly marked: List<Marked> = [],
+}
+
+// The same seed and page always give the same layout.
+pub fn Game.new(seed: Int, number: PageNumber) -> Game {
+  var rng = random.stream(seed, number)
+  page = pages.write(number, edit rng)
+  Game { seed, number, page, chase: Chase.new(page, edit rng) }
+}
+
+fn Game.turn_to(edit self, number: PageNumber) {
+  self = Game { ..Game.new(@seed, number), marked: @marked }
+}
+
+pub fn Game.steer(edit self, direction: Direction) {
+  if @phase is :waiting | :paused { @phase = :running }
+  if @phase is :running { @chase.steer(direction) }
+}
+
+pub fn Game.pause(edit self) {
+  if @phase is :running { @phase = :paused }
+}
+
+pub fn Game.toggle_pause(edit self) {
+  if @phase is :paused { @phase = :running } else { @pause() }
+}
+
+pub fn Game.toggle_answer(edit self) { @shows_answer = not @shows_answer }
+
+pub fn Game.restart_page(edit self) {
+  if @phase is not :finished { @turn_to(@number) }
+}
+
+// Goes on from a page that has ended.
+pub fn Game.go_on(edit self) {
+  match @phase {
+    :eaten => @turn_to(@number)
+    :cleared(_) => if @number < pages.count { @turn_to(@number + 1) } else { @phase = :finished }
+    :waiting | :running | :paused | :finished => {}
+  }
+}
+
+pub fn Game.tick(edit self) {
+  if @phase is not :running { return }
+  @chase.tick()
+  if @chase.is_lost() {
+    @phase = :eaten
+  } else if @chase.is_cleared() {
+    was_bitten = @chase.lives < chase.max_lives
+    marked = Marked { number: @number, title: @page.title, working: @chase.working, was_bitten }
+    @marked.push(marked)
+    @phase = :cleared(marked)
+  }
+}
+
+// A page's best attempt is the one that counts.
+pub fn Game.stars_for(self, number: Int) -> Size {
+  @marked.filter(page => page.number == number).map(page => page.stars()).max() else 0
+}
+
+pub fn Game.stars(self) -> Int {
+  var total = 0
+  for number in 1..=pages.count { total += @stars_for(number) }
+  total
+}

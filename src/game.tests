@@ -1,0 +1,68 @@
+import ./player
+
+fn Game.wait(edit self, ticks: Int) {
+  for _ in 0..ticks { @tick() }
+}
+
+fn Game.clear_page(edit self) {
+  @phase = :running
+  for key in player.find_keys(@chase, @page) else panic("the search didn't clear it") {
+    if key is some(direction) { @steer(direction) }
+    @wait(player.ticks_per_key)
+  }
+}
+
+test "nothing moves before the first key, or in a pause" {
+  var game = Game.new(1, 1)
+  start = copy game.chase
+  game.wait(100)
+  expect game.chase == start
+
+  game.steer(:left)
+  game.wait(30)
+  game.toggle_pause()
+  paused = copy game.chase
+  game.wait(100)
+  expect game.chase == paused and paused != start
+
+  game.toggle_pause()
+  game.wait(1)
+  expect game.chase != paused
+}
+
+test "a dog that sits still is eaten, and gets the same page again" {
+  var game = Game.new(1, 1)
+  game.steer(:left)
+  game.wait(1000)
+  expect game.phase is :eaten and game.marked.is_empty()
+  game.go_on()
+  expect game == Game.new(1, 1)
+}
+
+test "a page can't be skipped" {
+  var game = Game.new(1, 1)
+  game.go_on()
+  game.steer(:left)
+  game.go_on()
+  expect game.number == 1 and game.phase is :running
+}
+
+test "ten perfect pages finish the homework with every star" {
+  var game = Game.new(1, 1)
+  for number in 1..=pages.count {
+    expect game.number == number and game.phase is :waiting
+    game.clear_page()
+    expect game.phase is :cleared(marked) and marked.working == game.chase.working
+    game.go_on()
+  }
+
+  expect game.phase is :finished and game.stars() == 30 and game.marked.size == 10
+}
+
+test "corrections and bites each cost a star, and a page's best attempt counts" {
+  perfect = Marked { number: 1, title: "", working: [], was_bitten: false }
+  corrected = Marked { ..perfect, working: [:extra_minus, :extra_minus] }
+  both = Marked { ..corrected, was_bitten: true }
+  expect [perfect, corrected, both].map(page => page.stars()) == [3, 2, 1]
+  expect Game { ..Game.new(1, 1), marked: [both, corrected, both] }.stars() == 2
+}
