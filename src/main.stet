@@ -3,26 +3,32 @@
 // Runs the game on the terminal until the player quits.
 import cli
 import io
-import random
 import screen_io { ScreenIo }
 import terminal
 import extra/term_ui as ui
-import ./chase { Chase }
-import ./pages
+import ./game { Game }
+import ./pages { PageNumber }
 import ./view
 
 // The Homework Is Hungry: lure numbers into one another until they cancel to zero.
-data Options is cli.Cli {}
+data Options {
+  seed: Int?,            // get the same homework as another game with this seed
+  page: PageNumber = 1,  // start at this page, from 1 to 10
+}
+
+Options is cli.Cli
 
 // How long the program has to finish after a signal such as SIGTERM.
 const time_to_stop = 5s
 
 // Takes over the terminal, runs the view until it ends, and then puts the terminal back.
-fn run_on_screen(edit chase: Chase) -> ui.Ending {
+fn run_on_screen(edit game: Game) -> ui.Ending {
   (ending, received) = terminal.full_screen(time_to_stop, screen => with ScreenIo = screen.io() {
-    ui.run(edit chase, (edit draft, edit provider) => with ui.View = edit provider {
-      view.show(edit draft)
-    })
+    ui.run(
+      edit game,
+      ui.Options { uses_mouse: false },
+      (edit draft, edit provider) => with ui.View = edit provider { view.show(edit draft) },
+    )
   })
 
   // If a signal stopped the program, it exits by that signal once main has returned.
@@ -31,10 +37,9 @@ fn run_on_screen(edit chase: Chase) -> ui.Ending {
 }
 
 fn main() -> u8 {
-  _ = cli.read<Options>("homework") catch e { return cli.report(e) }
-  var rng = random.new(1)
-  var chase = Chase.new(pages.write(1, edit rng), edit rng)
-  ending = run_on_screen(edit chase) catch e {
+  options = cli.read<Options>("homework") catch e { return cli.report(e) }
+  var game = Game.new(options.seed else Random.below(100_000), options.page)
+  ending = run_on_screen(edit game) catch e {
     return io.report(1, "homework: can't use the terminal: {e}")
   }
 

@@ -36,3 +36,9 @@ test "it says so if there's no terminal" {
   Terminal.attached = false
   expect main() == 1 and Log.lines.any(line => line.contains("can't use the terminal"))
 }
+
+test "a page that doesn't exist is refused" {
+  Env.arguments = ["--page", each("0", "11")]
+  Stdin.after(1s, "q")
+  expect main() == 2
+}

@@ -11,9 +11,11 @@ const tile_columns = 3
 pub const columns = kitchen.side * tile_columns
 pub const rows = kitchen.side
 
-pub const sign_style = Style { color: :numbered(16), background: :numbered(226), bold: true }
+const furniture_color = Color.numbered(237)
+const furniture_style = Style { color: :numbered(137), background: furniture_color }
+const sign_style = Style { color: :numbered(16), background: :numbered(226), bold: true }
 
-pub table rule_color(rule: Rule) -> Color {
+table rule_color(rule: Rule) -> Color {
   :line_up  => :numbered(117)
   :diagonal => :numbered(120)
   :zigzag   => :numbered(211)
@@ -29,6 +31,7 @@ pub fn draw(chase: Chase) -> Frame {
   draw_floor(edit frame)
   for piece in Furniture.all { draw_furniture(edit frame, piece) }
   for each in chase.pursuers { draw_trail(edit frame, each, chase.dog.tile) }
+  for piece in Furniture.all { draw_label(edit frame, piece) }
   for token in chase.floor {
     frame.put(token.home.x * tile_columns, token.home.y, "({token.sign.symbol})", sign_style)
   }
@@ -40,7 +43,7 @@ pub fn draw(chase: Chase) -> Frame {
 
 // The floor is checkered, which helps the player line up with a sign.
 fn ground_color(tile: Tile) -> Color {
-  if not tile.is_floor() { return :numbered(237) }
+  if not tile.is_floor() { return furniture_color }
   :numbered(if (tile.x + tile.y) % 2 == 0 { 233 } else { 234 })
 }
 
@@ -57,7 +60,6 @@ fn draw_floor(edit frame: Frame) {
 
 fn draw_furniture(edit frame: Frame, piece: Furniture) {
   area = piece.area
-  style = Style { color: :numbered(137), background: :numbered(237) }
   left = area.left * tile_columns
   inner = (area.right - area.left + 1) * tile_columns - 2
   for y in area.top..=area.bottom {
@@ -69,15 +71,14 @@ fn draw_furniture(edit frame: Frame, piece: Furniture) {
       "│{" ".repeat(inner)}│"
     }
 
-    frame.put(left, y, line, style)
+    frame.put(left, y, line, furniture_style)
   }
+}
 
-  frame.put(
-    left + 1 + (inner - piece.label.size) / 2,
-    (area.top + area.bottom) / 2,
-    piece.label,
-    style,
-  )
+fn draw_label(edit frame: Frame, piece: Furniture) {
+  area = piece.area
+  column = ((area.left + area.right + 1) * tile_columns - piece.label.size) / 2
+  frame.put(column, (area.top + area.bottom) / 2, piece.label, furniture_style)
 }
 
 // Dots show the way that a number will go if the dog stays still. Each rule has its own column of

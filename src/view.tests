@@ -1,17 +1,10 @@
 // A Session runs the view with no terminal.
-import random
 import ./kitchen { Tile }
-import ./pages
 
-fn first_page() -> Chase {
-  var rng = random.new(1)
-  Chase.new(pages.write(1, edit rng), edit rng)
-}
-
-type Screen { chase: Chase, session: ui.Session = ui.Session.new((80, 24)) }
+type Screen { game: Game = Game.new(1, 1), session: ui.Session = ui.Session.new((80, 24)) }
 
 fn Screen.text(edit self) -> Text {
-  @session.render((edit provider) => with ui.View = edit provider { show(edit @chase) }).text()
+  @session.render((edit provider) => with ui.View = edit provider { show(edit @game) }).text()
 }
 
 // Types the keys, lets some ticks pass, and returns what's then on the screen.
@@ -26,13 +19,14 @@ fn Screen.after(edit self, keys: Str, ticks: Int = 0) -> Text {
 }
 
 test "the kitchen has its furniture and the dog" {
-  var screen = Screen { chase: first_page() }
+  var screen = Screen {}
   expect screen.text().contains(each("fridge", "table", "🐶"))
 }
 
 test "the arrows and WASD move the dog" {
   (keys, x, y) = each(
     ("w", 9, 11),
+    ("W", 9, 11),
     ("\x1b[A", 9, 11),
     ("s", 9, 13),
     ("\x1b[B", 9, 13),
@@ -41,7 +35,41 @@ test "the arrows and WASD move the dog" {
     ("d", 10, 12),
     ("\x1b[C", 10, 12),
   )
-  var screen = Screen { chase: first_page() }
+  var screen = Screen {}
   _ = screen.after(keys, 1)
-  expect screen.chase.dog.tile == Tile { x, y }
+  expect screen.game.chase.dog.tile == Tile { x, y }
+}
+
+test "every page's rules, tip and answer fit on the screen" {
+  var screen = Screen { game: Game.new(each(0..10), each(1..=10)) }
+  text = screen.text()
+  expect text.contains(screen.game.page.tip) and text.contains(screen.game.page.title)
+  expect text.contains("odd  short way first") and text.contains("The sign's carrier")
+  answer = screen.after("?")
+  expect screen.game.page.answer().all(sum => answer.contains(sum.text()))
+}
+
+test "space pauses, and r starts the page again" {
+  var screen = Screen {}
+  expect screen.text().contains("Have a think")
+  _ = screen.after("a", 30)
+  paused = screen.after(" ")
+  expect paused.contains("Paused") and screen.after("", 30) == paused
+  _ = screen.after("r")
+  expect screen.game == Game.new(1, 1)
+}
+
+test "Enter brings back a dog who was eaten" {
+  var screen = Screen {}
+  expect screen.after("a", 500).contains("ate the dog")
+  expect screen.after("\r").contains("♥ ♥ ♥")
+}
+
+test "a window that's too small pauses the chase" {
+  var screen = Screen {}
+  _ = screen.after("a", 5)
+  screen.session.resize(each((79, 24), (80, 23)))
+  expect screen.after("a", 500).contains("Enlarge the window")
+  screen.session.resize((120, 40))
+  expect screen.text().contains("Paused") and screen.game.chase.lives == 3
 }

@@ -1,0 +1,110 @@
+// The screen during a chase: the kitchen, with the rules and the working beside it.
+import extra/tui { Frame, Run, Style }
+import ./chase { Line }
+import ./chasing { Rule }
+import ./game { Game, Phase }
+import ./pages
+import ./scene
+
+pub const columns = 80
+pub const rows = 24
+
+const margin_left = scene.columns + 3
+const margin_width = columns - margin_left
+
+const heading = Style { bold: true, underline: true }
+const faint = Style { dim: true }
+
+pub fn draw(game: Game) -> Frame {
+  var frame = Frame.new((columns, rows))
+  draw_header(edit frame, game)
+  draw_walls(edit frame)
+  frame.put_frame(1, 2, scene.draw(game.chase))
+  if banner(game.phase) is some(text) {
+    frame.put(1 + (scene.columns - text.char_count()) / 2, scene.rows + 2, text, Style {
+      reverse: true,
+      bold: true,
+    })
+  }
+
+  draw_rules(edit frame)
+  draw_working(edit frame, game.chase.working)
+  if game.shows_answer {
+    frame.put(
+      0,
+      rows - 2,
+      "Answer: {game.page.answer().map(sum => sum.text()).join(",  ")}",
+      Style { color: :cyan },
+    )
+  } else {
+    frame.put(0, rows - 2, game.page.tip, Style {})
+  }
+
+  frame.put(
+    0,
+    rows - 1,
+    "arrows or WASD move · space pause · ? answer · r restart page · q quit",
+    faint,
+  )
+  frame
+}
+
+table banner(phase: Phase) -> Str? {
+  :waiting              => " Have a think. The chase starts when you move. "
+  :paused               => " Paused. Move to carry on. "
+  :eaten                => " The homework ate the dog! Enter tries again. "
+  :cleared(_)           => " All gone! "
+  :running or :finished => none
+}
+
+fn draw_header(edit frame: Frame, game: Game) {
+  frame.put(0, 0, "The Homework Is Hungry", Style { bold: true })
+  frame.append("   Page {game.number} of {pages.count}: {game.page.title}", Style {})
+  frame.put(margin_left + 1, 0, "♥ ".repeat(game.chase.lives), Style { color: :red })
+  frame.append("· ".repeat(chase.max_lives - game.chase.lives), faint)
+  frame.append("  ★ {game.stars()}", Style { color: :yellow })
+}
+
+fn draw_walls(edit frame: Frame) {
+  frame.put(0, 1, "╭{"─".repeat(scene.columns)}╮", faint)
+  for y in 0..scene.rows { frame.put(0, 2 + y, "│{" ".repeat(scene.columns)}│", faint) }
+  frame.put(0, scene.rows + 2, "╰{"─".repeat(scene.columns)}╯", faint)
+}
+
+fn draw_rules(edit frame: Frame) {
+  frame.put(margin_left, 2, "How they chase", heading)
+  for at, rule in Rule.all {
+    frame.put(margin_left, 3 + at, rule.who.pad_end(4), scene.number_style(rule))
+    frame.append(" {rule.how}", Style {})
+  }
+
+  frame.put(margin_left, 6, "Larger is slower.", Style {})
+  frame.put(margin_left, 8, "When two touch", heading)
+  merger = "The sign's carrier goes first. If both carry, the greater."
+  draw_in_margin(edit frame, 9, [Run { text: merger }], 3)
+}
+
+fn draw_working(edit frame: Frame, working: [Line]) {
+  frame.put(margin_left, 13, "Working", heading)
+  goal = "Lure the numbers over signs and into each other, until they all cancel to zero. Don't get bitten!"
+  paragraphs = if working.is_empty() {
+    [Run { text: goal, style: faint }]
+  } else {
+    working.map(line => Run { text: line.text(), style: line_style(line) })
+  }
+
+  draw_in_margin(edit frame, 14, paragraphs, 8)
+}
+
+fn line_style(line: Line) -> Style {
+  match line {
+    :merger(sum) => Style { color: if sum.answer.is_zero() { :green } else { :usual } }
+    :extra_twin(_) | :extra_minus => Style { color: :red }
+  }
+}
+
+// If the paragraphs don't all fit, the latest are shown.
+fn draw_in_margin(edit frame: Frame, top: Int, paragraphs: [Run], height: Size) {
+  lines = paragraphs.flat_map(paragraph => tui.wrap([paragraph], margin_width))
+  for at, line in lines.last_items(height) { frame.put_row(margin_left, top + at, line) }
+}
