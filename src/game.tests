@@ -5,7 +5,6 @@ fn Game.wait(edit self, ticks: Int) {
 }
 
 fn Game.clear_page(edit self) {
-  @phase = :running
   for key in player.find_keys(@chase, @page) else panic("the search didn't clear it") {
     if key is some(direction) { @steer(direction) }
     @wait(player.ticks_per_key)

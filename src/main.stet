@@ -8,6 +8,7 @@ import terminal
 import extra/term_ui as ui
 import ./game { Game }
 import ./pages { PageNumber }
+import ./sheet
 import ./view
 
 // The Homework Is Hungry: lure numbers into one another until they cancel to zero.
@@ -36,6 +37,14 @@ fn run_on_screen(edit game: Game) -> ui.Ending {
   ending
 }
 
+// The game's screen is gone once it ends, so the working is left in the terminal to keep.
+fn print_working(game: Game) {
+  if game.marked.is_empty() { return }
+  for page in game.marked { Console.print(sheet.working(page).text()) }
+  if game.phase is :finished { Console.print(sheet.report(game).text()) }
+  Console.print("To get the same homework again, use --seed {game.seed}")
+}
+
 fn main() -> u8 {
   options = cli.read<Options>("homework") catch e { return cli.report(e) }
   var game = Game.new(options.seed else Random.below(100_000), options.page)
@@ -43,6 +52,7 @@ fn main() -> u8 {
     return io.report(1, "homework: can't use the terminal: {e}")
   }
 
+  print_working(game)
   match ending {
     :quit => 0
     :interrupted => 130  // as a shell reports Ctrl-C

@@ -53,6 +53,7 @@ pub fn find_keys(start: Chase, page: Page) -> List<Direction?>? {
     var best = Map<(Int, Int), Attempt>()
     for attempt in beam {
       for key in choices {
+        if key is none and attempt.keys.is_empty() { continue }  // The first key starts the chase.
         var next = copy attempt.state
         if key is some(direction) { next.steer(direction) }
         for _ in 0..ticks_per_key { next.tick() }

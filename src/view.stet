@@ -1,8 +1,10 @@
 // Which screen is shown, and what each key does.
 import extra/term_ui as ui
+import extra/tui { Frame, Style }
 import ./game { Game }
 import ./kitchen { Direction }
 import ./play_screen { columns, rows }
+import ./sheet { Sheet }
 
 const tick = 40ms
 
@@ -20,14 +22,27 @@ pub fn show(edit game: Game) {
 
     handle_keys(edit game)
     if ui.every("tick", tick) { game.tick() }
-    ui.canvas(
-      (edit frame) => frame.put_frame(
-        (width - columns) / 2,
-        (height - rows) / 2,
-        play_screen.draw(game),
-      )
-    )
+    ui.canvas((edit frame) => {
+      frame.put_frame((width - columns) / 2, (height - rows) / 2, current_screen(game))
+    })
   })
+}
+
+fn current_screen(game: Game) -> Frame {
+  match game.phase {
+    :cleared(page) =>
+      sheet_screen(sheet.working(page), "Enter turns the page · r does it again · q quits")
+    :finished => sheet_screen(sheet.report(game), "q quits, and prints all of your working")
+    :waiting | :running | :paused | :eaten => play_screen.draw(game)
+  }
+}
+
+fn sheet_screen(shown: Sheet, keys: Str) -> Frame {
+  var frame = Frame.new((columns, rows))
+  paper = shown.draw()
+  frame.put_frame((columns - paper.columns) / 2, 0, paper)
+  frame.put((columns - keys.char_count()) / 2, rows - 1, keys, Style {})
+  frame
 }
 
 fn handle_keys(edit game: Game) {

@@ -1,0 +1,35 @@
+import big { Integer }
+import ./arithmetic { Sign, Sum }
+import ./chase { Line }
+
+fn merger(left: Int, sign: Sign, right: Int) -> Line {
+  :merger(Sum.new(Integer.from_int(left), sign, Integer.from_int(right)))
+}
+
+test "the working is written in the order that it happened" {
+  lines: List<Line> = [
+    merger(3, :minus, 8),
+    :extra_twin(Integer.from_int(-5)),
+    :extra_minus,
+    merger(-5, :minus, -5),
+  ]
+  page = Marked { number: 4, title: "Who goes first?", working: lines, was_bitten: false }
+  expect working(page).text() == """
+    Page 4: Who goes first?
+      3 − 8 = -5
+      Correction: another -5
+      Correction: another −
+      -5 − (-5) = 0
+      ★★☆  Neat, but it needed correcting.
+
+    """
+}
+
+// The longest working has 14 lines: four sums and three extra signs to get five numbers down to
+// one, and then three twins, their three sums and one more sign.
+test "a long working fits on the paper" {
+  lines = List.filled_by(each(7, 8, 14), n => merger(n, :plus, 100))
+  sheet = working(Marked { number: 10, title: "The exam", working: lines, was_bitten: true })
+  drawn = sheet.draw().text()
+  expect (sheet.lines + sheet.remarks).all(line => drawn.contains(line))
+}
