@@ -2,6 +2,7 @@
 import big { Integer }
 import random { Rng }
 import ./arithmetic { Sign, Sum }
+import ./burst { Burst }
 import ./chasing
 import ./dog { Dog }
 import ./kitchen { Direction, Tile }
@@ -39,6 +40,7 @@ pub type Chase {
   pub readonly floor: List<Token>,
   pub readonly working: List<Line> = [],
   pub readonly lives: Lives = max_lives,
+  pub readonly bursts: List<Burst> = [],
 }
 
 // Scatters a page's numbers and signs around the kitchen.
@@ -80,12 +82,14 @@ pub fn Chase.tick(edit self) {
   claim @lives == old @lives
     or (@lives == old @lives - 1 and @pursuers.any(each => each.body().covers(@dog.tile)))
 
+  burst.fade(edit @bursts)
   if @is_lost() or @is_cleared() { return }
   @dog.tick()
   @move_numbers()
   @correct()
   if @pursuers.any(each => each.can_bite(@dog.tile)) {
     @lives -= 1
+    @bursts.push(Burst { cause: :bite, tile: @dog.tile })
     for edit each in @pursuers { each.stun(daze_after_bite) }
   }
 }
@@ -154,6 +158,7 @@ fn Chase.collide(edit self, a: Size, b: Size) {
     @pursuers.push(answer)
   }
 
+  @bursts.push(Burst { cause: :merger(sum), tile: first.tile })
   @working.push(:merger(sum))
 }
 

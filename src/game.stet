@@ -75,8 +75,9 @@ pub fn Game.go_on(edit self) {
 }
 
 pub fn Game.tick(edit self) {
+  if @phase is :waiting | :paused { return }
+  @chase.tick()  // Once the page has ended, this only lets its last bursts fade.
   if @phase is not :running { return }
-  @chase.tick()
   if @chase.is_lost() {
     @phase = :eaten
   } else if @chase.is_cleared() {

@@ -1,8 +1,9 @@
 // Draws the kitchen and what's in it.
 import extra/tui { Color, Frame, Style }
+import ./burst { Burst }
 import ./chase { Chase }
 import ./chasing { Rule }
-import ./kitchen { Furniture, Tile }
+import ./kitchen { Area, Coordinate, Furniture, Tile }
 import ./pursuer { Pursuer }
 
 // Three columns fit a digit with both of its signs, as in -7×.
@@ -32,6 +33,9 @@ pub fn draw(chase: Chase) -> Frame {
   for piece in Furniture.all { draw_furniture(edit frame, piece) }
   for each in chase.pursuers { draw_trail(edit frame, each, chase.dog.tile) }
   for piece in Furniture.all { draw_label(edit frame, piece) }
+
+  // Bursts go under the signs and the numbers, so they never hide anything that matters.
+  for each in chase.bursts { draw_burst(edit frame, each, chase.pursuers) }
   for token in chase.floor {
     frame.put(token.home.x * tile_columns, token.home.y, "({token.sign.symbol})", sign_style)
   }
@@ -79,6 +83,59 @@ fn draw_label(edit frame: Frame, piece: Furniture) {
   area = piece.area
   column = ((area.left + area.right + 1) * tile_columns - piece.label.size) / 2
   frame.put(column, (area.top + area.bottom) / 2, piece.label, furniture_style)
+}
+
+fn draw_burst(edit frame: Frame, shown: Burst, pursuers: [Pursuer]) {
+  tile = shown.tile
+  match shown.cause {
+    :bite => {
+      spot = Area { left: tile.x, top: tile.y, right: tile.x, bottom: tile.y }
+      draw_caption(edit frame, spot, " CHOMP! ", :numbered(203), pursuers)
+    }
+    :merger(sum) => {
+      if sum.answer.is_zero() { draw_sparks(edit frame, tile, 1 + shown.age / 6) }
+      draw_caption(
+        edit frame,
+        chasing.body(sum.answer, tile),
+        " {sum.text()} ",
+        :numbered(231),
+        pursuers,
+      )
+    }
+  }
+}
+
+// A ring of zeros, flying outward.
+fn draw_sparks(edit frame: Frame, center: Tile, radius: Int) {
+  for dy in -1..=1 {
+    for dx in -1..=1 {
+      x = Coordinate.of(center.x + dx * radius) else continue
+      y = Coordinate.of(center.y + dy * radius) else continue
+      put_tile(edit frame, Tile { x, y }, if radius <= 3 { " 0 " } else { " ° " }, Style {
+        color: :numbered(226),
+        bold: true,
+      })
+    }
+  }
+}
+
+// Writes on the nearest row above or below `area` where no number is in the way, if one is close.
+fn draw_caption(edit frame: Frame, area: Area, text: Str, color: Color, pursuers: [Pursuer]) {
+  width = text.char_count()
+  centered = ((area.left + area.right + 1) * tile_columns - width) / 2
+  left = max(min(centered, columns - width), 0)
+  for row in [area.top - 1, area.bottom + 1, area.top - 2, area.bottom + 2] {
+    is_taken = pursuers.any(each => {
+      body = each.body()
+      body.top <= row <= body.bottom
+        and body.left * tile_columns < left + width
+        and left < (body.right + 1) * tile_columns
+    })
+
+    if 0 <= row < rows and not is_taken {
+      return frame.put(left, row, text, Style { color, background: :numbered(16), bold: true })
+    }
+  }
 }
 
 // Dots show the way that a number will go if the dog stays still. Each rule has its own column of

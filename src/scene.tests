@@ -33,3 +33,15 @@ test "a number with too many digits for that is still shown in full" {
   number = Integer.from_int(7).pow(each(9, 30, 60))
   expect picture(number).join("").replace(" ", "").contains("{number}")
 }
+
+test "a merger's sum is written beside it in full, even in a corner" {
+  sum = arithmetic.Sum.new(Integer.from_int(each(0, 12)), :times, Integer.from_int(12))
+  var frame = Frame.new((columns, rows))
+  draw_burst(
+    edit frame,
+    Burst { cause: :merger(sum), tile: Tile { x: each(0, 18), y: each(0, 18) } },
+    [],
+  )
+
+  expect frame.text().contains(sum.text())
+}

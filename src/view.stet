@@ -30,6 +30,8 @@ pub fn show(edit game: Game) {
 
 fn current_screen(game: Game) -> Frame {
   match game.phase {
+    // The last zero gets its moment before the page turns up.
+    :cleared(_) if not game.chase.bursts.is_empty() => play_screen.draw(game)
     :cleared(page) =>
       sheet_screen(sheet.working(page), "Enter turns the page · r does it again · q quits")
     :finished => sheet_screen(sheet.report(game), "q quits, and prints all of your working")

@@ -73,3 +73,22 @@ test "a window that's too small pauses the chase" {
   screen.session.resize((120, 40))
   expect screen.text().contains("Paused") and screen.game.chase.lives == 3
 }
+
+test "a bite is shown for a moment" {
+  var screen = Screen {}
+  _ = screen.after("a")
+  while screen.game.chase.lives == 3 { _ = screen.after("", 1) }
+  expect screen.text().contains("CHOMP!") and screen.text().contains("♥ ♥ ·")
+  expect not screen.after("", 31).contains("CHOMP!")
+}
+
+test "no keys make the screen panic, at any size" (seed: Int, choices: List<u8>, size: (u8, u8)) {
+  var screen = Screen { game: Game.new(seed, 1 + seed.floor_mod(10)) }
+  for choice in choices.first_items(20) {
+    _ = screen.after(["w", "a", "s", "d", " ", "?", "\r", "r"][choice % 8], choice % 5)
+  }
+
+  screen.session.resize((size.0, size.1))
+  expect screen.after("q") succeeds
+  expect screen.session.has_quit()
+}
