@@ -14,7 +14,7 @@ import ./view
 // The Homework Is Hungry: lure numbers into one another until they cancel to zero.
 data Options {
   seed: Int?,            // get the same homework as another game with this seed
-  page: PageNumber = 1,  // start at this page, from 1 to 10
+  page: PageNumber = 1,  // start at this page
 }
 
 Options is cli.Cli

@@ -33,18 +33,18 @@ pub fn write(number: PageNumber, edit rng: Rng) -> Page {
   match number {
     1 => Page {
       title: "Taking away",
-      tip: "Lead one twin's trail over the −, and then into the other twin.",
+      tip: "Move so that a dotted trail crosses the −. Then lead the twins together.",
       exercises: [chain(middle, [])],
     }
     2 => Page {
       title: "Opposites",
-      tip: "Negative numbers zigzag. This page needs the +, so steer clear of the ×.",
+      tip: "Negative numbers come the long way first. Keep both of these off the ×.",
       exercises: [chain(middle, [], :add_opposite)],
       decoys: [:times],
     }
     3 => Page {
       title: "Adding up",
-      tip: "Three numbers take two sums. Which two should meet first?",
+      tip: "Stand well back, between two numbers' columns, and they close in on each other.",
       exercises: [chain(low, [(:plus, middle)])],
     }
     4 => Page {
