@@ -19,3 +19,17 @@ SPEC.md leaves these open. Each is decided for now as it says here.
 5. The working is what really happened: no number appears, changes or vanishes without a line in it.
 6. I'm never left on a page with nothing that can merge.
 7. The dog stays on the kitchen floor, and loses a life only to a number that's touching it.
+
+## Other rules
+- A page waits for the dog's first move. No sign starts on a trail, if there's a spot that isn't.
+- The dog takes at most one step every 80 ms. A 1 takes one every 280 ms, a 9 every 600 ms, and the
+  slowest, from 1,000 up, every 1,080 ms. Size and speed go by distance from zero.
+- A number with two digits is two tiles wide. Numbers stop growing at 10,000.
+- A number picks up a sign that any part of it steps onto, and bites a dog that any part covers.
+- A merger's answer appears where its first number was, carries nothing, and is harmless for 0.8 s.
+  After a bite, every number is still and harmless for 1.8 s. Harmless numbers are drawn dim.
+- A correction's twin comes in far from the dog, and waits for 1.6 s. Its minus lands where the dog
+  started.
+- Looking at the answer and starting a page again are free. A page's best attempt counts, and every
+  attempt that cleared it is printed. Nothing is saved between games.
+- A window that's too small pauses the chase.
