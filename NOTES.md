@@ -26,6 +26,8 @@ SPEC.md leaves these open. Each is decided for now as it says here.
   slowest, from 1,000 up, every 1,080 ms. Size and speed go by distance from zero.
 - A number with two digits is two tiles wide. Numbers stop growing at 10,000.
 - A number picks up a sign that any part of it steps onto, and bites a dog that any part covers.
+- If a carrier touches two numbers at once, it merges with the one that's been in the kitchen longer.
+  Between two that both started the page, it takes the one that comes first in the page's answer.
 - A merger's answer appears where its first number was, carries nothing, and is harmless for 0.8 s.
   After a bite, every number is still and harmless for 1.8 s. Harmless numbers are drawn dim.
 - A correction's twin comes in far from the dog, and waits for 1.6 s. Its minus lands where the dog

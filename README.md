@@ -37,8 +37,8 @@ starts the page again, Enter turns it once it's cleared, and `q` quits.
   it's chasing. A number that's farther from zero is never given a quicker pace. That it chases the
   dog's tile, keeps that pace and matches the drawn trail is only tested.
 - After every moment of a chase, either the page is cleared or there are two numbers and a sign.
-- The dog is never inside the furniture. It loses one life at a time, and only to a number that's on
-  its tile.
+- The dog never leaves the floor. It loses one life at a time, and only to a number that covers its
+  tile. Which tiles the furniture and a large number cover is only tested.
 
 The proofs cover the calls that return. Nothing proves that the game can't panic.
 
