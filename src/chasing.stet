@@ -103,12 +103,29 @@ table extent(size: Bulk) -> (Int, Int) {
   else        => (9, 3)
 }
 
+spec fn width_of(size: Int) -> Int {
+  if size < 10 { return 1 }
+  if size < 100 { return 2 }
+  if size < 1000 { return 5 }
+  if size < 10_000 { 7 } else { 9 }
+}
+
 // The tiles that a number fills. They're centered on `tile`, unless a wall is in the way.
 pub fn body(number: Integer, tile: Tile) -> Area {
   claim result.covers(tile)
+
+  // A wall never squashes it.
+  claim result.right - result.left + 1 == width_of(number.value().abs())
+  claim result.bottom - result.top + 1 == if number.value().abs() < 100 { 1 } else { 3 }
 
   (width, height) = extent(bulk(number))
   left = (tile.x - (width - 1) / 2).clamp(0, kitchen.side - width)
   top = (tile.y - (height - 1) / 2).clamp(0, kitchen.side - height)
   Area { left, top, right: left + width - 1, bottom: top + height - 1 }
+}
+
+// Wherever it stands, a number fills every tile that one nearer to zero would fill there.
+pub proof fn larger_is_never_smaller(small: Integer, large: Integer, tile: Tile, filled: Tile) {
+  require small.value().abs() <= large.value().abs()
+  claim if body(small, tile).covers(filled) { body(large, tile).covers(filled) }
 }

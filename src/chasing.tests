@@ -30,3 +30,13 @@ test "large numbers are huge, and stay inside the walls" {
   expect body(Integer.from_int(7).pow(99), Tile { x: 18, y: 0 })
     == Area { left: 10, top: 0, right: 18, bottom: 2 }
 }
+
+test "a number grows at 10, 100, 1,000 and 10,000, on both sides of zero" {
+  side = each(1, -1)
+  sizes = [9, 10, 99, 100, 999, 1000, 9999, 10_000].map(n => {
+    area = body(Integer.from_int(side * n), Tile { x: 9, y: 9 })
+    "{area.right - area.left + 1}×{area.bottom - area.top + 1}"
+  })
+
+  expect sizes == ["1×1", "2×1", "2×1", "5×3", "5×3", "7×3", "7×3", "9×3"]
+}
