@@ -42,9 +42,13 @@ pub type Chase {
   pub readonly lives: Lives = max_lives,
   pub readonly bursts: List<Burst> = [],
 }
+  // Nothing takes a life but a tick, and nothing gives one back.
+  claim every method except [tick] { @lives == old @lives }
 
 // Scatters a page's numbers and signs around the kitchen.
 pub fn Chase.new(page: Page, edit rng: Rng) -> Chase {
+  claim result.lives == 3
+
   var entrances = copy kitchen.entrances, spots = copy kitchen.sign_spots
   rng.shuffle(edit entrances)
   rng.shuffle(edit spots)

@@ -13,6 +13,11 @@ pub fn Marked.was_corrected(self) -> Bool { @working.any(line => line is not :me
 
 // One star for clearing the page, one for no corrections, and one for no bites.
 pub fn Marked.stars(self) -> Size {
+  claim result
+    == 1
+      + (if every line in @working { line is :merger(_) } { 1 } else { 0 })
+      + (if @was_bitten { 0 } else { 1 })
+
   1 + [@was_corrected(), @was_bitten].count(fault => not fault)
 }
 
@@ -34,6 +39,14 @@ pub type Game {
   // Every clearing, in order. A page that's done again is here twice.
   pub readonly marked: List<Marked> = [],
 }
+  // Only a tick marks a page, and turning or restarting one never loses an earlier page's working.
+  claim every method except [tick] { @marked == old @marked }
+  // Apart from a tick, only a fresh start changes the numbers, the working or the lives.
+  claim every method except [tick, turn_to, restart_page, go_on] {
+    @chase.pursuers == old @chase.pursuers
+      and @chase.working == old @chase.working
+      and @chase.lives == old @chase.lives
+  }
 
 // The same seed and page always give the same layout.
 pub fn Game.new(seed: Int, number: PageNumber) -> Game {
@@ -75,6 +88,17 @@ pub fn Game.go_on(edit self) {
 }
 
 pub fn Game.tick(edit self) {
+  // A page is marked on the tick that clears it, with the chase's own working. Any bite counts.
+  claim if old @phase is :running and @chase.pursuers.is_empty() and @chase.lives > 0 {
+    @phase is :cleared(page)
+      and @marked == old @marked + [page]
+      and page.number == @number
+      and page.working == @chase.working
+      and page.was_bitten == (@chase.lives != 3)
+  } else {
+    @marked == old @marked
+  }
+
   if @phase is :waiting | :paused { return }
   @chase.tick()  // Once the page has ended, this only lets its last bursts fade.
   if @phase is not :running { return }

@@ -65,3 +65,23 @@ test "corrections and bites each cost a star, and a page's best attempt counts" 
   expect [perfect, corrected, both].map(page => page.stars()) == [3, 2, 1]
   expect Game { ..Game.new(1, 1), marked: [both, corrected, both] }.stars() == 2
 }
+
+test "even one bite costs a star" {
+  (bites, stars) = each((0, 3), (1, 2), (2, 2))
+  var game = Game.new(1, 1)
+  if bites > 0 { game.steer(:left) }
+  while game.chase.lives > 3 - bites { game.tick() }
+  game.clear_page()
+  expect game.phase is :cleared(_) and game.chase.lives == 3 - bites
+  expect game.stars() == stars
+}
+
+test "doing a page again keeps both attempts, and the better one's stars" {
+  var game = Game.new(1, 1)
+  game.clear_page()
+  game.restart_page()
+  game.steer(:left)
+  while game.chase.lives == 3 { game.tick() }
+  game.clear_page()
+  expect game.marked.map(page => page.stars()) == [3, 2] and game.stars() == 3
+}

@@ -13,8 +13,8 @@ const max_seconds = 120
 
 const choices: List<Direction?> = [none, :up, :down, :left, :right]
 
-fn is_on_track(state: Chase, answer: [Sum]) -> Bool {
-  state.lives == chase.max_lives
+fn is_on_track(state: Chase, lives: Int, answer: [Sum]) -> Bool {
+  state.lives == lives
     and state.working.all(line => line is :merger(sum) and answer.has(sum))
     and state.pursuers.all(each => {
       token = each.carried else return true
@@ -57,7 +57,7 @@ pub fn find_keys(start: Chase, page: Page) -> List<Direction?>? {
         var next = copy attempt.state
         if key is some(direction) { next.steer(direction) }
         for _ in 0..ticks_per_key { next.tick() }
-        if not is_on_track(next, answer) { continue }
+        if not is_on_track(next, start.lives, answer) { continue }
         if next.is_cleared() { return attempt.keys + [key] }
 
         score = work_left(next, answer) + rng.below(6)
