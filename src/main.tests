@@ -52,28 +52,68 @@ table letter(direction: Direction) -> Str {
   :right => "d"
 }
 
-test "a cleared page's working is shown, and printed however the game ends" {
-  run_as_written()  // The keys only work if each comes on time.
-  Env.arguments = ["--seed", "1", "--page", "10"]
-  start = Game.new(1, 10)
-  keys = player.find_keys(start.chase, start.page) else panic("the search didn't clear it")
-
-  var time = 1020ms
-  for key in keys {
+// Types the keys that clear this page, from `start` on. Returns when the last has had its effect.
+fn play_perfectly(page: Game, start: Duration) -> Duration {
+  var time = start
+  for key in player.find_keys(page.chase, page.page) else panic("the search didn't clear it") {
     if key is some(direction) { Stdin.after(time, letter(direction)) }
     time += 40ms * player.ticks_per_key
   }
 
+  time
+}
+
+// Splits the output into what was on the game's screen, and what's left in the terminal after it.
+fn screens_and_printed() -> (Text, Text) {
+  (screens, some(printed)) = Stdout.out.cut_bytes("\x1b[?1049l") else panic("it kept the screen")
+  (screens.utf8_lossy(), printed.utf8_lossy())
+}
+
+test "a cleared page's working is shown, and printed however the game ends" {
+  run_as_written()  // The keys only work if each comes on time.
+  Env.arguments = ["--seed", "1", "--page", "10"]
+  start = Game.new(1, 10)
+  time = play_perfectly(start, 1020ms)
   Stdin.after(time + 5s, "\r")
   (last_key, exit_code) = each(("q", 0), ("\x03", 130))
   Stdin.after(time + 6s, last_key)
   expect main() == exit_code
 
-  (screens, some(printed)) = Stdout.out.cut_bytes("\x1b[?1049l") else panic("it kept the screen")
+  (screens, printed) = screens_and_printed()
   for sum in start.page.answer() {
     expect screens.contains(sum.text()) and printed.contains("  {sum.text()}\n")
   }
 
   expect screens.contains("Good dog!") and screens.contains("The dog ate the homework.")
   expect printed.contains("3 of 30 stars.") and printed.contains("--seed 1")
+}
+
+test "every attempt that cleared a page is printed, in order, even after SIGTERM" {
+  run_as_written()  // The keys only work if each comes on time.
+  Env.arguments = ["--seed", "84"]
+  var time = 1020ms
+  for (number, next_key) in [(1, "r"), (1, "\r"), (2, "\r")] {
+    time = play_perfectly(Game.new(84, number), time)
+    Stdin.after(time + 2s, next_key)
+    time += 4s
+  }
+
+  if each(false, true) { Signals.after(time, :term) } else { Stdin.after(time, "q") }
+  _ = main()
+  expect screens_and_printed().1 == """
+    Page 1: Taking away
+      4 − 4 = 0
+      ★★★  Full marks. Good dog!
+
+    Page 1: Taking away
+      4 − 4 = 0
+      ★★★  Full marks. Good dog!
+
+    Page 2: Opposites
+      4 + (-4) = 0
+      ★★★  Full marks. Good dog!
+
+    To get the same homework again, use --seed 84
+
+    """
 }
