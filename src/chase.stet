@@ -169,6 +169,18 @@ fn Chase.collide(edit self, a: Size, b: Size) {
 // Once wrong sums have left nothing that can merge, the homework sends in what's missing. Every
 // merger uses up a sign, and only minus signs are ever added, so the page does come to an end.
 fn Chase.correct(edit self) {
+  // A correction costs a star, so it never comes while the player has a merger left to try.
+  claim if old @pursuers.is_empty() or (old self).has_something_to_merge() { self == old self }
+
+  // A twin is never an ambush. It comes in far away, and waits for 40 ticks, which is 1.6 s.
+  claim if old @pursuers.size == 1 {
+    @pursuers.size == 2
+      and @pursuers[1].daze == 40
+      and chasing.distance(@pursuers[1].tile, @dog.tile) >= 12
+      and not @pursuers[1].body().covers(@dog.tile)
+      and not @pursuers[1].touches(@pursuers[0])
+  }
+
   if @is_cleared() { return }
   if @pursuers.size == 1 {
     lone = @pursuers[0]
@@ -195,6 +207,10 @@ fn Chase.add_minus(edit self) {
 
 // Chooses an entrance that has room for the twin, and of those, the farthest from the dog.
 fn entrance_for_twin(lone: Pursuer, dog: Tile) -> Tile {
+  claim chasing.distance(result, dog) >= 12
+  claim not chasing.body(lone.number, result).covers(dog)
+  claim not chasing.body(lone.number, result).touches(lone.body())
+
   kitchen.entrances.max_by(tile => {
     body = chasing.body(lone.number, tile)
     (not body.touches(lone.body()) and not body.covers(dog), chasing.distance(tile, dog))

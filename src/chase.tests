@@ -210,6 +210,24 @@ test "a twin arrives clear of the dog and of the other number, wherever they are
   }
 }
 
+test "a twin comes in at the far side, and waits for 1.6 s before it sets off" {
+  var chase = Chase { pursuers: [number_at(9, 0, 18)], floor: [] }
+  chase.steer(:left)
+  chase.tick()
+  entrance = Tile { x: 18, y: 4 }
+  expect chase.pursuers[1].tile == entrance
+
+  chase.wait(39)
+  expect chase.pursuers[1].is_dazed()
+  chase.wait(1)
+  expect not chase.pursuers[1].is_dazed()
+
+  chase.wait(14)  // A 9 takes a step every 15 ticks.
+  expect chase.pursuers[1].tile == entrance
+  chase.wait(1)
+  expect chase.pursuers[1].tile != entrance
+}
+
 // Runs about at random for a minute, and calls `check` with the chase before and after each tick.
 fn watch(number: PageNumber, seed: Int, check: fn(Chase, Chase)) {
   var rng = random.new(seed)

@@ -13,7 +13,7 @@ pub type Pursuer {
   pub readonly tile: Tile,
   pub readonly carried: Token? = none,
   // Ticks for which it neither moves nor bites.
-  daze: Size = 0,
+  pub readonly daze: Size = 0,
   // Ticks until its next step, once it's awake.
   rest: Size,
 }
