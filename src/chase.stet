@@ -1,6 +1,7 @@
 // The chase on one page. Time passes only in `tick`, and nothing in it is random.
 import big { Integer }
 import random { Rng }
+import ./accounts
 import ./arithmetic { Sign, Sum }
 import ./burst { Burst }
 import ./chasing
@@ -42,12 +43,19 @@ pub type Chase {
   pub readonly lives: Lives = max_lives,
   pub readonly bursts: List<Burst> = [],
 }
+  // The working is what really happened.
+  claim every method { accounts.explains(old self, self) }
   // Nothing takes a life but a tick, and nothing gives one back.
   claim every method except [tick] { @lives == old @lives }
 
 // Scatters a page's numbers and signs around the kitchen.
 pub fn Chase.new(page: Page, edit rng: Rng) -> Chase {
-  claim result.lives == 3
+  claim result.lives == 3 and result.working.is_empty()
+
+  // It has just the page's numbers and signs, and nobody starts with one.
+  claim result.pursuers.map(each => each.number.value()) == page.numbers()
+  claim result.floor.map(token => token.sign) == page.signs()
+  claim every each in result.pursuers { each.carried is none }
 
   var entrances = copy kitchen.entrances, spots = copy kitchen.sign_spots
   rng.shuffle(edit entrances)
