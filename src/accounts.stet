@@ -40,7 +40,7 @@ spec fn net_gain(working: [Line], item: Item) -> Int {
 }
 
 // How many of this item a line takes away.
-spec fn used(line: Line, item: Item) -> Int {
+pub spec fn used(line: Line, item: Item) -> Int {
   :merger(sum) = line else return 0
   match item {
     :number(n) => one_if(sum.left.value() == n) + one_if(sum.right.value() == n)
@@ -49,7 +49,7 @@ spec fn used(line: Line, item: Item) -> Int {
 }
 
 // How many of this item a line brings in. An answer of zero brings nothing.
-spec fn brought(line: Line, item: Item) -> Int {
+pub spec fn brought(line: Line, item: Item) -> Int {
   match line {
     :merger(sum) => one_if(item is :number(n) and n == sum.answer.value() and n != 0)
     :extra_twin(twin) => one_if(item is :number(n) and n == twin.value())

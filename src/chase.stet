@@ -7,6 +7,7 @@ import ./burst { Burst }
 import ./chasing
 import ./dog { Dog }
 import ./kitchen { Direction, Tile }
+import ./movement
 import ./pages { Page }
 import ./pursuer { Pursuer, Token }
 
@@ -47,6 +48,8 @@ pub type Chase {
   claim every method { accounts.explains(old self, self) }
   // Nothing takes a life but a tick, and nothing gives one back.
   claim every method except [tick] { @lives == old @lives }
+  // Other modules can only move a number by a tick.
+  claim every pub method except [tick] { @pursuers == old @pursuers }
 
 // Scatters a page's numbers and signs around the kitchen.
 pub fn Chase.new(page: Page, edit rng: Rng) -> Chase {
@@ -94,30 +97,73 @@ pub fn Chase.tick(edit self) {
   claim @lives == old @lives
     or (@lives == old @lives - 1 and @pursuers.any(each => each.body().covers(@dog.tile)))
 
+  // Every number chases the dog's tile by its own rule, and at its own pace. A bite stops them all
+  // for 45 ticks, which is 1.8 s.
+  claim if old @lives > 0 {
+    movement.all_kept_their_rules(old self, self, stun: if @lives < old @lives { 45 } else { 0 })
+  }
+
+  // A number does move when its turn comes, unless another is in its way.
+  claim if old @lives > 0 and @working.size == old @working.size {
+    movement.none_dawdled(old self, self, stun: if @lives < old @lives { 45 } else { 0 })
+  }
+
+  claim if old @lives == 0 { @pursuers == old @pursuers }
+
   burst.fade(edit @bursts)
   if @is_lost() or @is_cleared() { return }
   @dog.tick()
   @move_numbers()
   @correct()
+  prove movement.all_kept_their_rules(old self, self, stun: 0)
+  prove if @working.size == old @working.size { movement.none_dawdled(old self, self, stun: 0) }
+  spec unbitten = self
   if @pursuers.any(each => each.can_bite(@dog.tile)) {
     @lives -= 1
     @bursts.push(Burst { cause: :bite, tile: @dog.tile })
     for edit each in @pursuers { each.stun(daze_after_bite) }
+    proof movement.a_bite_only_dazes(old self, unbitten, self, daze_after_bite)
   }
 }
 
 fn Chase.move_numbers(edit self) {
+  claim @dog == old @dog
+  claim movement.all_kept_their_rules(old self, self, stun: 0)
+  claim if @working.size == old @working.size { movement.none_dawdled(old self, self, stun: 0) }
+
   for edit each in @pursuers { each.count_down() }
+  prove every at, was in old @pursuers {
+    if movement.is_due(was) {
+      movement.awaits_its_turn(was, @pursuers[at])
+    } else {
+      movement.kept_its_rule(was, @pursuers[at], @dog.tile, stun: 0)
+    }
+  }
 
   // Mergers reorder the list, so each turn looks afresh for a number that hasn't had its own.
   while @pursuers.find_where(each => each.is_ready_to_step()) is some(mover) {
+    invariant @dog == old @dog and accounts.explains(old self, self)
+    invariant movement.all_kept_their_rules_so_far(old self, self)
+    invariant if @working.size == old @working.size { movement.none_dawdled_so_far(old self, self) }
+
     @take_turn(mover)
-    while find_collision(@pursuers) is some((a, b)) { @collide(a, b) }
+    while find_collision(@pursuers) is some((a, b)) {
+      invariant @dog == old @dog and accounts.explains(old self, self)
+      invariant movement.all_kept_their_rules_so_far(old self, self)
+      invariant if @working.size == old @working.size {
+        movement.none_dawdled_so_far(old self, self)
+      }
+
+      @collide(a, b)
+    }
   }
 }
 
 fn Chase.take_turn(edit self, mover: Size) {
   require mover < @pursuers.size
+  claim @dog == old @dog and @working == old @working
+  claim @pursuers == (old @pursuers).with_item_at(mover, @pursuers[mover])
+  claim movement.took_its_turn(old @pursuers[mover], @pursuers[mover], old self)
 
   var moved = copy @pursuers[mover]  // The step is only kept if nothing is in the way.
   moved.step_toward(@dog.tile)
@@ -155,6 +201,10 @@ fn find_collision(pursuers: [Pursuer]) -> (Size, Size)? {
 
 fn Chase.collide(edit self, a: Size, b: Size) {
   require a < b < @pursuers.size
+  claim @dog == old @dog and @working.size == old @working.size + 1
+  claim every now in @pursuers {
+    (old @pursuers).has(now) or movement.has_just_arrived(now, old self, self)
+  }
 
   later = @pursuers.remove(b)
   earlier = @pursuers.remove(a)
@@ -172,6 +222,13 @@ fn Chase.collide(edit self, a: Size, b: Size) {
 
   @bursts.push(Burst { cause: :merger(sum), tile: first.tile })
   @working.push(:merger(sum))
+  spec line = @working[@working.size - 1]
+  prove every item: accounts.Item {
+    accounts.in_kitchen(self, item)
+      == accounts.in_kitchen(old self, item)
+        + accounts.brought(line, item)
+        - accounts.used(line, item)
+  }
 }
 
 // Once wrong sums have left nothing that can merge, the homework sends in what's missing. Every
@@ -179,6 +236,13 @@ fn Chase.collide(edit self, a: Size, b: Size) {
 fn Chase.correct(edit self) {
   // A correction costs a star, so it never comes while the player has a merger left to try.
   claim if old @pursuers.is_empty() or (old self).has_something_to_merge() { self == old self }
+
+  claim @pursuers.is_empty() or @has_something_to_merge()
+  claim @dog == old @dog
+  claim if @working.size == old @working.size { @pursuers == old @pursuers }
+  claim every now in @pursuers {
+    (old @pursuers).has(now) or movement.has_just_arrived(now, old self, self)
+  }
 
   // A twin is never an ambush. It comes in far away, and waits for 40 ticks, which is 1.6 s.
   claim if old @pursuers.size == 1 {

@@ -58,10 +58,21 @@ pub fn Rule.step(self, from: Tile, dog: Tile) -> Tile {
   }
 }
 
+// Whether each of these tiles is the next step from the one before it.
+spec fn Rule.leads_through(self, tiles: [Tile], from: Tile, dog: Tile) -> Bool {
+  every at, tile in tiles {
+    tile == @step(if at == 0 { from } else { tiles[at - 1] }, dog)
+  }
+}
+
 // The tiles that a number will cross if the dog stays still, ending with the dog's.
 pub fn Rule.trail(self, from: Tile, dog: Tile) -> List<Tile> {
+  claim (result.last() else from) == dog and @leads_through(result, from, dog)
+
   var tiles = List<Tile>(), at = from
   while at != dog {
+    invariant (tiles.last() else from) == at and @leads_through(tiles, from, dog)
+
     at = @step(at, dog)
     tiles.push(at)
   }

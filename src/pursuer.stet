@@ -15,7 +15,7 @@ pub type Pursuer {
   // Ticks for which it neither moves nor bites.
   pub readonly daze: Size = 0,
   // Ticks until its next step, once it's awake.
-  rest: Size,
+  pub readonly rest: Size,
 }
   // A zero vanishes, and never chases.
   claim @number.value() != 0

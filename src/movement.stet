@@ -1,0 +1,138 @@
+// What it means for the numbers to follow their rules through one tick. Only claims use this.
+import ./accounts
+import ./chase { Chase }
+import ./chasing
+import ./kitchen { Tile }
+import ./pursuer { Pursuer }
+
+// Whether its wait runs out in the coming tick.
+pub spec fn is_due(was: Pursuer) -> Bool { was.daze + was.rest <= 1 }
+
+// The first tile of its trail.
+pub spec fn next_tile(was: Pursuer, dog: Tile) -> Tile {
+  chasing.rule_for(was.number).step(was.tile, dog)
+}
+
+// Whether `now` is `was`, one tick later. `stun` is the daze from that tick's bite, or else 0.
+pub spec fn kept_its_rule(was: Pursuer, now: Pursuer, dog: Tile, stun: Int) -> Bool {
+  now.number == was.number
+    and now.daze == max(was.daze - 1, stun)
+    and if is_due(was) {
+      // It steps, unless it has no sign and waits. Either way, its next turn is a full pace away.
+      now.rest == chasing.ticks_per_step(was.number)
+        and (now.tile == next_tile(was, dog) or (now.tile == was.tile and now.carried is none))
+    } else {
+      now.tile == was.tile and now.rest == if was.daze > 0 { was.rest } else { was.rest - 1 }
+    }
+}
+
+// Whether a step would take `mover` onto `other`, who has no sign and isn't under it already.
+pub spec fn is_in_the_way(other: Pursuer, mover: Pursuer, dog: Tile) -> Bool {
+  other.carried is none
+    and chasing.body(mover.number, next_tile(mover, dog)).overlaps(other.body())
+    and not mover.overlaps(other)
+}
+
+// A number steps on its turn, unless it would have no sign there and another is in its way.
+pub spec fn took_its_turn(was: Pursuer, now: Pursuer, chase: Chase) -> Bool {
+  dog = chase.dog.tile
+  ahead = chasing.body(was.number, next_tile(was, dog))
+  must_wait = was.carried is none
+    and (every token in chase.floor { not ahead.covers(token.home) })
+    and any other in chase.pursuers { is_in_the_way(other, was, dog) }
+
+  now.number == was.number
+    and now.daze == was.daze
+    and now.rest == chasing.ticks_per_step(was.number)
+    and if must_wait {
+      now.tile == was.tile and now.carried is none
+    } else {
+      now.tile == next_tile(was, dog)
+    }
+}
+
+// Whether it was due to step, and didn't.
+pub spec fn missed_its_step(was: Pursuer, now: Pursuer, dog: Tile) -> Bool {
+  is_due(was) and now.tile != next_tile(was, dog)
+}
+
+// Whether a line that was written since `before` brought it in, and it has yet to wake.
+pub spec fn has_just_arrived(now: Pursuer, before: Chase, after: Chase) -> Bool {
+  now.daze >= 20
+    and now.rest == chasing.ticks_per_step(now.number)
+    and any at in before.working.size..after.working.size {
+      accounts.brought(after.working[at], :number(now.number.value())) > 0
+    }
+}
+
+// Every number has kept its rule and its pace, or is new.
+pub spec fn all_kept_their_rules(before: Chase, after: Chase, stun: Int) -> Bool {
+  every now in after.pursuers {
+    has_just_arrived(now, before, after)
+      or any was in before.pursuers { kept_its_rule(was, now, after.dog.tile, stun) }
+  }
+}
+
+// For a tick that wrote no line, so that the numbers are still in the same order. Each has kept
+// its rule, and any that missed its step had another in its way as the tick began or ended.
+pub spec fn none_dawdled(before: Chase, after: Chase, stun: Int) -> Bool {
+  dog = after.dog.tile
+  after.pursuers.size == before.pursuers.size and every at, was in before.pursuers {
+    kept_its_rule(was, after.pursuers[at], dog, stun)
+      and if missed_its_step(was, after.pursuers[at], dog) {
+        (any other in before.pursuers { is_in_the_way(other, was, dog) })
+          or any other in after.pursuers { is_in_the_way(other, was, dog) }
+      }
+  }
+}
+
+// Part of the way through a tick, a number whose turn hasn't come is as it was, but for its wait.
+pub spec fn awaits_its_turn(was: Pursuer, now: Pursuer) -> Bool {
+  is_due(was)
+    and now.daze == 0
+    and now.rest == 0
+    and now.number == was.number
+    and now.tile == was.tile
+    and now.carried == was.carried
+}
+
+// The loop invariant behind `all_kept_their_rules`.
+pub spec fn all_kept_their_rules_so_far(before: Chase, after: Chase) -> Bool {
+  every now in after.pursuers {
+    has_just_arrived(now, before, after) or any was in before.pursuers {
+      awaits_its_turn(was, now) or kept_its_rule(was, now, after.dog.tile, stun: 0)
+    }
+  }
+}
+
+// The loop invariant behind `none_dawdled`.
+pub spec fn none_dawdled_so_far(before: Chase, after: Chase) -> Bool {
+  dog = after.dog.tile
+  after.pursuers.size == before.pursuers.size and every at, was in before.pursuers {
+    awaits_its_turn(was, after.pursuers[at])
+      or (kept_its_rule(was, after.pursuers[at], dog, stun: 0)
+        and if missed_its_step(was, after.pursuers[at], dog) {
+          (any other in before.pursuers { is_in_the_way(other, was, dog) })
+            or any other in after.pursuers {
+              not other.is_ready_to_step() and is_in_the_way(other, was, dog)
+            }
+        })
+  }
+}
+
+// Dazing every number at the end of a tick changes nothing else about how they moved.
+pub proof fn a_bite_only_dazes(before: Chase, unbitten: Chase, after: Chase, stun: Size) {
+  require after.dog == unbitten.dog and after.working == unbitten.working
+  require after.pursuers.size == unbitten.pursuers.size
+  require every at, now in after.pursuers {
+    was = unbitten.pursuers[at]
+    now.number == was.number
+      and now.tile == was.tile
+      and now.carried == was.carried
+      and now.rest == was.rest
+      and now.daze == max(was.daze, stun)
+  }
+
+  claim if all_kept_their_rules(before, unbitten, 0) { all_kept_their_rules(before, after, stun) }
+  claim if none_dawdled(before, unbitten, 0) { none_dawdled(before, after, stun) }
+}
