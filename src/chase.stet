@@ -89,13 +89,41 @@ spec fn Chase.has_something_to_merge(self) -> Bool {
   @pursuers.size >= 2 and (@floor.size > 0 or any each in @pursuers { each.carried is not none })
 }
 
+spec fn must_merge(a: Pursuer, b: Pursuer) -> Bool {
+  (a.carried is not none or b.carried is not none) and a.touches(b)
+}
+
+// Whether no carrier is touching another number.
+spec fn is_settled(pursuers: [Pursuer]) -> Bool {
+  every b in 0..pursuers.size {
+    every a in 0..b { not must_merge(pursuers[a], pursuers[b]) }
+  }
+}
+
 pub fn Chase.tick(edit self) {
+  // The game never freezes in a tick.
+  claim terminates
+
   // Play never reaches a dead end.
   claim old @lives == 0 or @pursuers.is_empty() or @has_something_to_merge()
 
   // The dog loses one life at a time, and only to a number that's touching it.
   claim @lives == old @lives
     or (@lives == old @lives - 1 and @pursuers.any(each => each.body().covers(@dog.tile)))
+
+  // A number that's still dazed never bites, and one that's awake on top of the dog always does.
+  claim if @lives < old @lives {
+    any was in old @pursuers {
+      was.daze <= 1 and any now in @pursuers {
+        movement.kept_its_rule(was, now, @dog.tile, stun: 45) and now.body().covers(@dog.tile)
+      }
+    }
+  } else {
+    @lives == 0 or every each in @pursuers { each.daze > 0 or not each.body().covers(@dog.tile) }
+  }
+
+  // A carrier that touches a number merges before the tick ends.
+  claim if is_settled(old @pursuers) { is_settled(@pursuers) }
 
   // Every number chases the dog's tile by its own rule, and at its own pace. A bite stops them all
   // for 45 ticks, which is 1.8 s.
@@ -108,6 +136,7 @@ pub fn Chase.tick(edit self) {
     movement.none_dawdled(old self, self, stun: if @lives < old @lives { 45 } else { 0 })
   }
 
+  // Once the dog has been eaten, nothing moves.
   claim if old @lives == 0 { @pursuers == old @pursuers }
 
   burst.fade(edit @bursts)
@@ -126,8 +155,11 @@ pub fn Chase.tick(edit self) {
   }
 }
 
+spec fn turns_left(pursuers: [Pursuer]) -> Int { pursuers.count(each => each.is_ready_to_step()) }
+
 fn Chase.move_numbers(edit self) {
   claim @dog == old @dog
+  claim if is_settled(old @pursuers) { is_settled(@pursuers) }
   claim movement.all_kept_their_rules(old self, self, stun: 0)
   claim if @working.size == old @working.size { movement.none_dawdled(old self, self, stun: 0) }
 
@@ -142,12 +174,17 @@ fn Chase.move_numbers(edit self) {
 
   // Mergers reorder the list, so each turn looks afresh for a number that hasn't had its own.
   while @pursuers.find_where(each => each.is_ready_to_step()) is some(mover) {
+    decreases turns_left(@pursuers)
     invariant @dog == old @dog and accounts.explains(old self, self)
+    invariant if is_settled(old @pursuers) { is_settled(@pursuers) }
     invariant movement.all_kept_their_rules_so_far(old self, self)
     invariant if @working.size == old @working.size { movement.none_dawdled_so_far(old self, self) }
 
     @take_turn(mover)
+    spec turns = turns_left(@pursuers)
     while find_collision(@pursuers) is some((a, b)) {
+      decreases @pursuers.size
+      invariant turns_left(@pursuers) <= turns
       invariant @dog == old @dog and accounts.explains(old self, self)
       invariant movement.all_kept_their_rules_so_far(old self, self)
       invariant if @working.size == old @working.size {
@@ -187,7 +224,11 @@ fn is_blocked(pursuers: [Pursuer], mover: Size, moved: Pursuer) -> Bool {
 
 // Finds two numbers that touch, of which at least one carries a sign.
 fn find_collision(pursuers: [Pursuer]) -> (Size, Size)? {
-  claim if result is some((a, b)) { a < b < pursuers.size }
+  claim if result is some((a, b)) {
+    a < b < pursuers.size and must_merge(pursuers[a], pursuers[b])
+  } else {
+    is_settled(pursuers)
+  }
 
   for b, later in pursuers {
     for a, earlier in pursuers[..b] {
@@ -199,9 +240,29 @@ fn find_collision(pursuers: [Pursuer]) -> (Size, Size)? {
   none
 }
 
+// Whether `first` carried its sign into `second`, and any answer is the last of those `remaining`.
+spec fn is_merger(sum: Sum, first: Pursuer, second: Pursuer, remaining: [Pursuer]) -> Bool {
+  arithmetic.merge(first.operand(), second.operand()) == sum
+    and sum.left == first.number
+    and first.carried?.sign == sum.sign
+    and (sum.answer.value() == 0
+      or (remaining.last() is some(answer)
+        and answer.number == sum.answer
+        and answer.tile == first.tile
+        and answer.carried is none))
+}
+
 fn Chase.collide(edit self, a: Size, b: Size) {
   require a < b < @pursuers.size
+  proved require must_merge(@pursuers[a], @pursuers[b])
+
+  // The line is these two numbers' own sum, and its answer appears where the first of them was.
+  claim @working.last() is some(:merger(sum))
+    and (is_merger(sum, old @pursuers[a], old @pursuers[b], @pursuers)
+      or is_merger(sum, old @pursuers[b], old @pursuers[a], @pursuers))
+
   claim @dog == old @dog and @working.size == old @working.size + 1
+  claim @pursuers.size < old @pursuers.size and turns_left(@pursuers) <= turns_left(old @pursuers)
   claim every now in @pursuers {
     (old @pursuers).has(now) or movement.has_just_arrived(now, old self, self)
   }
@@ -239,6 +300,7 @@ fn Chase.correct(edit self) {
 
   claim @pursuers.is_empty() or @has_something_to_merge()
   claim @dog == old @dog
+  claim if is_settled(old @pursuers) { is_settled(@pursuers) }
   claim if @working.size == old @working.size { @pursuers == old @pursuers }
   claim every now in @pursuers {
     (old @pursuers).has(now) or movement.has_just_arrived(now, old self, self)
