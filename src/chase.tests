@@ -1,3 +1,4 @@
+import ./model { Loose, Model, Spot }
 import ./pages { PageNumber }
 
 fn number_at(number: Int, x: kitchen.Coordinate, y: kitchen.Coordinate) -> Pursuer {
@@ -302,4 +303,65 @@ test "a carrier never touches a number, nor a sign another" (number: PageNumber,
 
     expect Set.of(after.floor.map(token => token.home)).size == after.floor.size
   })
+}
+
+fn spot(tile: Tile) -> Spot { Spot { x: tile.x, y: tile.y } }
+
+fn loose(token: Token) -> Loose { Loose { sign: token.sign, home: spot(token.home) } }
+
+fn value(each: Pursuer) -> Int { each.number.to_int() else panic("it fits in an Int") }
+
+// Runs about at random, with the model alongside, and compares the two after each tick.
+fn expect_to_match_model(take start: Chase, ticks: Int, edit rng: Rng) {
+  var chase = start, key: Direction? = none
+  var plain = Model {
+    numbers: chase.pursuers.map(each => model.Number.new(value(each), spot(each.tile))),
+    floor: chase.floor.map(token => loose(token)),
+  }
+
+  for _ in 0..ticks {
+    if rng.chance(0.1) { key = Direction.all.get(rng.below(6)) }
+    if key is some(direction) { chase.steer(direction) }
+    chase.tick()
+    plain.tick(spot(chase.dog.tile))
+
+    expect chase.lines() == plain.working and chase.lives == plain.lives
+    expect chase.floor.map(token => loose(token)) == plain.floor
+    expect chase.pursuers.map(
+      each => (
+        value(each),
+        spot(each.tile),
+        each.carried.map(token => loose(token)),
+        each.is_dazed(),
+      )
+    ) == plain.numbers.map(each => (each.value, each.spot, each.sign, each.wakes_at > plain.now))
+
+    (chase.lives, plain.lives) = (max_lives, 3)  // Otherwise few runs would get far.
+  }
+}
+
+test "a page goes just as the model does" (number: PageNumber, seed: Int) {
+  var rng = random.new(seed)
+  chase = Chase.new(pages.write(number, edit rng), edit rng)
+  expect_to_match_model(chase, 1000, edit rng)
+}
+
+fn any_tile(edit rng: Rng) -> Tile { Tile { x: rng.below(19), y: rng.below(19) } }
+
+// Real pages seldom reach a three-way touch, a tie between carriers or a pile of huge numbers.
+test "so does a crowded kitchen" (seed: Int) {
+  var rng = random.new(seed)
+  values = [1, 2, 5, 5, 5, -5, -8, 9, 12, -37, 99, 100, -999, 1000, 12_345]
+  var pursuers = List<Pursuer>(), floor = List<Token>()
+  for _ in 0..8 {
+    tile = any_tile(edit rng)
+    pursuers.push(number_at(values[rng.below(values.size)], tile.x, tile.y))
+  }
+
+  // With only two times signs, every answer fits in the model's Ints.
+  for sign in [Sign.plus, :minus, :times, :plus, :minus, :times, :plus, :minus, :minus, :minus] {
+    floor.push(Token { sign, home: any_tile(edit rng) })
+  }
+
+  expect_to_match_model(Chase { pursuers, floor }, 400, edit rng)
 }
