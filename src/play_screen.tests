@@ -1,5 +1,11 @@
 import big { Integer }
-import ./arithmetic { Sum }
+import random
+import extra/tui { Color }
+import ./arithmetic { Sign, Sum }
+import ./chase { Chase }
+import ./kitchen { Direction, Tile }
+import ./pages { PageNumber }
+import ./pursuer { Pursuer }
 
 // The rows under the heading "Working", without the blank ones at the end.
 fn margin(working: [Line]) -> List<Text> {
@@ -24,4 +30,180 @@ test "a line that's too wide for the margin is wrapped, and the latest is still 
   shown = margin(List.filled(5, twin) + [:extra_minus, adding_ten(1)])
   expect shown.size == 8
   expect shown.join(" ").ends_with("Correction: another -29241 Correction: another − 1 + 10 = 11")
+}
+
+// The tests below read the screen back, as a player would, and set it beside the real chase.
+
+data Cell { symbol: Char, style: Style }
+
+data Picture { cells: List<List<Cell>> }
+
+fn Picture.of(game: Game) -> Picture {
+  var cells = List<List<Cell>>()
+  for runs in draw(game).runs() {
+    var row = List<Cell>()
+    for run in runs {
+      for symbol in run.text.chars {
+        row.push(Cell { symbol, style: run.style })
+        if symbol == '🐶' { row.push(Cell { symbol: ' ', style: run.style }) }  // It's two wide.
+      }
+    }
+
+    cells.push(row)
+  }
+
+  Picture { cells }
+}
+
+fn text_of(cells: [Cell]) -> Text { cells.map(cell => "{cell.symbol}").join("") }
+
+fn Picture.at(self, tile: Tile) -> [Cell] { @cells[2 + tile.y][1 + 3 * tile.x..4 + 3 * tile.x] }
+
+// The legend's row for this number's kind.
+fn Picture.legend(self, number: Integer) -> [Cell] {
+  kind = if number.negative { "neg" } else if number.magnitude.is_odd() { "odd" } else { "even" }
+  row = [3, 4, 5].first_where(row => text_of(@cells[row][60..]).starts_with(kind))
+  @cells[row else panic("the legend has every kind")][60..]
+}
+
+fn Picture.color_of(self, number: Integer) -> Color { @legend(number)[0].style.color }
+
+// The tiles that a number really stands on if the dog stays still, starting with its own.
+fn walk(start: Pursuer, dog: Tile) -> List<Tile> {
+  var walker = copy start, way: List<Tile> = [start.tile]
+  while walker.tile != dog {
+    walker.step_toward(dog)
+    way.push(walker.tile)
+  }
+
+  way
+}
+
+test "the legend says how each kind of number really goes" {
+  number = Integer.from_int(each(7, 8, -7, -8))
+  start = Pursuer.of(number, Tile { x: 0, y: 0 }) else panic("it isn't zero")
+  first = walk(start, Tile { x: 4, y: 2 })[1]
+  way = match (Int(first.x), Int(first.y)) {
+    (0, 1) => "short way first"
+    (1, 0) => "long way first"
+    else => "diagonal first"
+  }
+
+  expect text_of(Picture.of(Game.new(1, 1)).legend(number)[5..]) == way
+}
+
+test "each kind of number has its own color" {
+  picture = Picture.of(Game.new(1, 1))
+  colors = [1, 2, -1].map(n => picture.color_of(Integer.from_int(n)))
+  expect colors.all(color => colors.count(other => other == color) == 1)
+}
+
+// Runs about at random, and now and then calls `check` with the chase and its picture.
+fn watch(number: PageNumber, seed: Int, check: fn(Chase, Picture)) {
+  var game = Game.new(seed, number), rng = random.new(seed)
+  for _ in 0..20 {
+    check(game.chase, Picture.of(game))
+    direction = Direction.all[rng.below(4)]
+    for _ in 0..rng.below(30) {
+      game.steer(direction)
+      game.tick()
+    }
+  }
+}
+
+const tiles: List<Tile> = List.filled_by(19 * 19, at => Tile { x: at % 19, y: at / 19 })
+
+test "the dog, the numbers and the signs are drawn where they are" (number: PageNumber, seed: Int) {
+  watch(number, seed, (chase, picture) => {
+    for tile in tiles {
+      cells = picture.at(tile)
+      expect (cells[0].symbol == '🐶') == (tile == chase.dog.tile)
+      if tile == chase.dog.tile { continue }
+
+      if chase.pursuers.last_where(each => each.body().covers(tile)) is some(each) {
+        for cell in cells {
+          if "{cell.symbol}" == each.carried?.sign.symbol { continue }
+          expect cell.style.reverse and cell.style.color == picture.color_of(each.number)
+          expect cell.style.dim == each.is_dazed()
+        }
+      } else {
+        expect cells.all(cell => not cell.style.reverse)
+        lying = chase.floor.first_where(token => token.home == tile)
+        shown = [Sign.plus, :minus, :times].first_where(sign => text_of(cells) == "({sign.symbol})")
+        expect shown == lying?.sign
+      }
+    }
+  })
+}
+
+test "a small number reads as its value and its sign" (number: PageNumber, seed: Int) {
+  watch(number, seed, (chase, picture) => {
+    for each in chase.pursuers {
+      body = each.body()
+      is_hidden =
+        body.covers(chase.dog.tile) or chase.pursuers.count(other => other.overlaps(each)) > 1
+      if is_hidden or body.bottom > body.top { continue }
+
+      shown = tiles.filter(tile => body.covers(tile)).map(tile => text_of(picture.at(tile)))
+      expect shown.join("").trim() == "{each.number}{each.carried?.sign.symbol else ""}"
+    }
+  })
+}
+
+table pointing(symbol: Char) -> (Int, Int)? {
+  '←'  => (-1, 0)
+  '→'  => (1, 0)
+  '↑'  => (0, -1)
+  '↓'  => (0, 1)
+  '↖'  => (-1, -1)
+  '↗'  => (1, -1)
+  '↙'  => (-1, 1)
+  '↘'  => (1, 1)
+  else => none
+}
+
+fn is_mark(cell: Cell) -> Bool { cell.symbol == '·' or pointing(cell.symbol) is not none }
+
+// One step of a number's way to the dog.
+data Stride { color: Color, from: Tile, to: Tile }
+
+test "the trails show every step that the numbers will take, and no other" (
+  number: PageNumber,
+  seed: Int,
+) {
+  watch(number, seed, (chase, picture) => {
+    var strides = List<Stride>()
+    for each in chase.pursuers {
+      way = walk(each, chase.dog.tile)
+      for at in 1..way.size {
+        strides.push(Stride {
+          color: picture.color_of(each.number),
+          from: way[at - 1],
+          to: way[at],
+        })
+      }
+    }
+
+    for tile in tiles {
+      for cell in picture.at(tile) {
+        if not is_mark(cell) { continue }
+        expect strides.any(stride => {
+          heading = (tile.x - stride.from.x, tile.y - stride.from.y)
+          stride.to == tile
+            and stride.color == cell.style.color
+            and (pointing(cell.symbol) else heading) == heading
+        })
+      }
+    }
+
+    if not chase.bursts.is_empty() { return }  // A burst is drawn over the trails.
+    for stride in strides {
+      cells = picture.at(stride.to)
+      is_covered = stride.to == chase.dog.tile
+        or chase.pursuers.any(each => each.body().covers(stride.to))
+        or chase.floor.any(token => token.home == stride.to)
+        or cells.any(cell => cell.symbol is 'a'..='z')  // the furniture's labels
+      expect is_covered or cells.any(cell => is_mark(cell) and cell.style.color == stride.color)
+    }
+  })
 }
