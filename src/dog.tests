@@ -29,6 +29,14 @@ test "a key that comes early isn't lost" {
   expect dog.tile == Tile { x: 8, y: 13 }
 }
 
+test "of two keys before the dog is ready, the later one counts" {
+  var dog = Dog.new()
+  dog.steer(:left)
+  dog.steer(:right)
+  dog.tick()
+  expect dog.tile == Tile { x: 10, y: 12 }
+}
+
 test "walls and furniture stop the dog" {
   expect after_holding(:down, 100) == Tile { x: 9, y: 18 }
   expect after_holding(:up, 100) == Tile { x: 9, y: 10 }

@@ -41,6 +41,10 @@ pub type Game {
 }
   // Only a tick marks a page, and turning or restarting one never loses an earlier page's working.
   claim every method except [tick] { @marked == old @marked }
+  // A page that has ended stays ended, so it can't be marked twice or played on with no lives.
+  claim every method except [turn_to, restart_page, go_on] {
+    if old @phase is :eaten | :cleared(_) | :finished { @phase == old @phase }
+  }
   // Apart from a tick, only a fresh start changes the numbers, the working or the lives.
   claim every method except [tick, turn_to, restart_page, go_on] {
     @chase.pursuers == old @chase.pursuers

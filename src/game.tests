@@ -85,3 +85,25 @@ test "doing a page again keeps both attempts, and the better one's stars" {
   game.clear_page()
   expect game.marked.map(page => page.stars()) == [3, 2] and game.stars() == 3
 }
+
+test "a move carries on from a pause, and only a chase that's running can be paused" {
+  var game = Game.new(1, 1)
+  game.toggle_pause()
+  expect game.phase is :waiting
+  game.steer(:left)
+  game.pause()
+  game.steer(:right)
+  expect game.phase is :running
+}
+
+test "finished homework stays finished" {
+  var game = Game.new(1, 10)
+  game.clear_page()
+  game.go_on()
+  finished = copy game
+  game.restart_page()
+  game.toggle_pause()
+  game.steer(:left)
+  game.go_on()
+  expect game.phase is :finished and game == finished
+}

@@ -117,3 +117,10 @@ test "every attempt that cleared a page is printed, in order, even after SIGTERM
 
     """
 }
+
+test "with no seed, the homework is drawn at random, and its seed is printed" {
+  run_as_written()  // The keys only work if each comes on time.
+  Random.below.answer_next(12_345)
+  Stdin.after(play_perfectly(Game.new(12_345, 1), 1020ms) + 2s, "q")
+  expect main() == 0 and screens_and_printed().1.ends_with("use --seed 12345\n")
+}

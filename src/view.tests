@@ -47,6 +47,7 @@ test "every page's rules, tip and answer fit on the screen" {
   expect text.contains("odd  short way first") and text.contains("The sign's carrier")
   answer = screen.after("?")
   expect screen.game.page.answer().all(sum => answer.contains(sum.text()))
+  expect screen.after("?") == text
 }
 
 test "space pauses, and r starts the page again" {
