@@ -89,6 +89,7 @@ test "zero vanishes, and clears the page" {
 
   chase.wait(22)
   expect chase.sums() == ["5 − 5 = 0"] and chase.is_cleared()
+  expect chase.bursts.map(each => each.tile) == [Tile { x: 9, y: 4 }]
 }
 
 test "numbers with no sign queue" {
@@ -135,7 +136,7 @@ test "the dog can't run through a number" {
 
   chase.steer(:left)
   chase.tick()
-  expect chase.lives == 2
+  expect chase.lives == 2 and chase.bursts == [Burst { cause: :bite, tile: Tile { x: 8, y: 12 } }]
 }
 
 test "an answer that grows on top of the dog doesn't bite until it wakes" {

@@ -207,3 +207,13 @@ test "the trails show every step that the numbers will take, and no other" (
     }
   })
 }
+
+test "furniture is drawn on just the tiles that stop the dog" {
+  picture = Picture.of(Game.new(1, 1))
+  start = Game.new(1, 1).chase
+  wood = picture.at(Tile { x: 1, y: 1 })[0].style.background  // the fridge's
+  for tile in tiles {
+    if start.pursuers.any(each => each.body().covers(tile)) { continue }
+    expect picture.at(tile).all(cell => (cell.style.background == wood) == not tile.is_floor())
+  }
+}

@@ -45,3 +45,28 @@ test "a merger's sum is written beside it in full, even in a corner" {
 
   expect frame.text().contains(sum.text())
 }
+
+test "each huge digit looks like itself" {
+  expect number_lines("-1234567890", 50, is_tall: true) == [
+    "  ╺┓  ╺━┓ ╺━┓ ╻ ╻ ┏━╸ ┏━╸ ╺━┓ ┏━┓ ┏━┓ ┏━┓ ",
+    "━  ┃  ┏━┛  ━┫ ┗━┫ ┗━┓ ┣━┓   ┃ ┣━┫ ┗━┫ ┃ ┃ ",
+    "  ╺┻╸ ┗━╸ ╺━┛   ╹ ╺━┛ ┗━┛   ╹ ┗━┛ ╺━┛ ┗━┛ ",
+  ]
+}
+
+test "a huge number and its sign stay on the tiles that it fills" {
+  number = Integer.from_int(each(1, -1)).mul(Integer.from_int(10).pow(each(2..30)))
+  var pursuer = Pursuer.of(number, Tile { x: 9, y: 9 }) else panic("it isn't zero")
+  var floor: List<Token> = [Token { sign: :times, home: pursuer.tile }]
+  pursuer.pick_up(edit floor)
+
+  var frame = Frame.new((columns, rows))
+  draw_pursuer(edit frame, pursuer)
+  body = pursuer.body()
+  expect frame.text().contains("×")
+  for row, line in frame.text().lines() {
+    if line.is_blank() { continue }
+    expect body.top <= row <= body.bottom
+    expect line.starts_with(" ".repeat(3 * body.left)) and line.char_count() <= 3 * (body.right + 1)
+  }
+}

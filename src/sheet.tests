@@ -33,3 +33,26 @@ test "a long working fits on the paper" {
   drawn = sheet.draw().text()
   expect (sheet.lines + sheet.remarks).all(line => drawn.contains(line))
 }
+
+test "the remark says what cost a star" {
+  (lines, was_bitten, expected) = each(
+    (List<Line>(), false, "★★★  Full marks. Good dog!"),
+    (List<Line>(), true, "★★☆  Right, but why the tooth marks?"),
+    (List.filled(1, Line.extra_minus), false, "★★☆  Neat, but it needed correcting."),
+    (List.filled(1, Line.extra_minus), true, "★☆☆  Corrected and chewed. See me."),
+  )
+  expect working(Marked { number: 1, title: "", working: lines, was_bitten }).remarks == [expected]
+}
+
+test "the report gives each page its own stars" {
+  var played = Game.new(84, 1)
+  played.steer(:up)  // With this seed, that clears the page.
+  for _ in 0..600 { played.tick() }
+  sheet = report(played)
+  expect sheet.lines.size == 10 and sheet.lines[0] == "Page  1  ★★★"
+  expect sheet.lines[1..].all(line => line.ends_with("☆☆☆"))
+    and sheet.remarks[0] == "3 of 30 stars."
+
+  drawn = sheet.draw().text()
+  expect (sheet.lines + sheet.remarks).all(line => drawn.contains(line))
+}

@@ -79,7 +79,7 @@ test "a bite is shown for a moment" {
   var screen = Screen {}
   _ = screen.after("a")
   while screen.game.chase.lives == 3 { _ = screen.after("", 1) }
-  expect screen.text().contains("CHOMP!") and screen.text().contains("♥ ♥ ·")
+  expect screen.text().contains("CHOMP!") and screen.text().contains("♥ ♥ ·   ★")
   expect not screen.after("", 31).contains("CHOMP!")
 }
 
@@ -92,4 +92,54 @@ test "no keys make the screen panic, at any size" (seed: Int, choices: List<u8>,
   screen.session.resize((size.0, size.1))
   expect screen.after("q") succeeds
   expect screen.session.has_quit()
+}
+
+// The tests of play_screen say that what's drawn is true. This one pins the words and the layout.
+test "the whole screen, just after a merger" {
+  var screen = Screen { game: Game.new(1, 8) }
+  expect screen.after("s", 100) == """
+    The Homework Is Hungry   Page 8 of 10: Show your working     ♥ ♥ ♥   ★ 0
+    ╭─────────────────────────────────────────────────────────╮
+    ││       │            │    sink     │            │       ││ How they chase
+    ││fridge │            ╰─────────────╯            │ oven  ││ odd  short way first
+    │╰───────╯                                       ╰───────╯│ even diagonal first
+    │                                                         │ neg  long way first
+    │                                                         │ Larger is slower.
+    │                                                         │
+    │                             18                          │ When two touch
+    │                     ╭─────↓───────╮                     │ The sign's carrier
+    │                     │    table    │                     │ goes first. If both
+    │                     ╰─────·───────╯                     │ carry, the greater.
+    │                           ·                             │
+    │                           ·              (−)            │ Working
+    │╭────╮           3 − 6 = -3                     ╭───────╮│ 3 − 6 = -3
+    ││bin │               -3   →🐶~←   8             │treats ││
+    │╰────╯                                          ╰───────╯│
+    │                     (×)                                 │
+    │                                                         │
+    │                                                         │
+    │                                                         │
+    ╰─────────────────────────────────────────────────────────╯
+    Four numbers take three sums. Work it out before you move.
+    arrows or WASD move · space pause · ? answer · r restart page · q quit
+    """
+}
+
+test "a cleared page's working comes up once the last zero has had its moment, and stays" {
+  var screen = Screen { game: Game.new(84, 1) }
+  _ = screen.after("w")
+  while screen.game.phase is :running { _ = screen.after("", 1) }
+  expect screen.text().contains("All gone!")
+
+  paper = screen.after("", 31)
+  expect [
+    "Page 1: Taking away",
+    "4 − 4 = 0",
+    "★★★  Full marks.",
+    "Enter turns the page · r does it again · q quits",
+  ].all(text => paper.contains(text))
+  expect screen.after("a ", 100) == paper
+
+  // The stars carry over to the next page.
+  expect screen.after("\r").lines()[0].ends_with("♥ ♥ ♥   ★ 3")
 }
