@@ -24,14 +24,18 @@ SPEC.md leaves these open. Each is decided for now as it says here.
 - A page waits for the dog's first move. No sign starts on a trail, if there's a spot that isn't.
 - The dog takes at most one step every 80 ms. A 1 takes one every 280 ms, a 9 every 600 ms, and the
   slowest, from 1,000 up, every 1,080 ms. Size and speed go by distance from zero.
-- A number with two digits is two tiles wide. Numbers stop growing at 10,000.
+- Of two keys that come before the dog is ready, the later one counts.
+- A number with two digits is two tiles wide. From 100 it's five wide and three tall, from 1,000 seven
+  wide, and from 10,000 nine, where it stops growing.
+- Numbers, signs, bursts and the furniture's labels are drawn over the trails.
+- The margin shows the latest eight rows of the working.
 - A number picks up a sign that any part of it steps onto, and bites a dog that any part covers.
 - If a carrier touches two numbers at once, it merges with the one that's been in the kitchen longer.
   Between two that both started the page, it takes the one that comes first in the page's answer.
 - A merger's answer appears where its first number was, carries nothing, and is harmless for 0.8 s.
   After a bite, every number is still and harmless for 1.8 s. Harmless numbers are drawn dim.
-- A correction's twin comes in far from the dog, and waits for 1.6 s. Its minus lands where the dog
-  started.
+- A correction's twin comes in at the clear entrance that's farthest from the dog, and waits for 1.6 s.
+  Its minus lands where the dog started.
 - Looking at the answer and starting a page again are free. A page's best attempt counts, and every
   attempt that cleared it is printed. Nothing is saved between games.
 - A window that's too small pauses the chase.

@@ -28,24 +28,46 @@ starts the page again, Enter turns it once it's cleared, and `q` quits.
 
 ## What's proved
 
-- Every sum is exact, however large its numbers. A lone carrier is written first, two carriers follow
-  the fixed rule, and the answer doesn't depend on which ran into which. Finding the numbers that
-  touch, and writing the sum out, are only tested.
-- Every exercise's numbers and signs make zero, and none is zero before the end. Scattering a page's
-  exercises around the kitchen is only tested.
-- Each step that a number takes follows the rule for its value, and brings it closer to the tile that
-  it's chasing. A number that's farther from zero is never given a quicker pace. That it chases the
-  dog's tile, keeps that pace and matches the drawn trail is only tested.
-- After every moment of a chase, either the page is cleared or there are two numbers and a sign.
-- The dog never leaves the floor. It loses one life at a time, and only to a number that covers its
-  tile. Which tiles the furniture and a large number cover is only tested.
+- **Sums.** Every sum is exact, however large its numbers. A lone carrier is written first, two
+  carriers follow the fixed rule, and the answer doesn't depend on which ran into which. A merger is
+  the sum of two numbers that touch, and no carrier is left touching a number after a tick. Which
+  pair goes first in a three-way touch, and writing the sum out, are only tested.
+- **Pages.** Every exercise's numbers and signs make zero, and none is zero before the end. A chase
+  starts with just the numbers and signs that its page lists. That the list is the page's exercises
+  and decoys, and where they're scattered, are only tested.
+- **Chasing.** In each tick, a number that was already there either keeps still or takes the first
+  step of its trail to the dog's tile, by the rule for its value. Its turns come exactly at its pace,
+  not counting the time that it's dazed. On its turn it does step, unless it has no sign and another
+  with none is in its way. That last part is proved of each turn, and of each whole tick that adds
+  nothing to the working. In a tick that does, the proof doesn't tell equal numbers apart.
+- **Size.** A number that's farther from zero is never quicker, and never smaller. The paces
+  themselves are only tested.
+- **The working.** No number or sign appears, changes or vanishes without a line that says so. Each
+  line only uses what the lines above it had left, and no line is ever changed. Which sign a number
+  picks up, and where an unused one goes back to, are only tested.
+- **Corrections.** After every tick, either the page is cleared or there are two numbers and a sign.
+  A correction never comes while there are. A twin comes in at least 12 tiles from the dog, counting
+  across plus up or down, clear of the dog and the other number, and dazed for 40 ticks.
+- **Bites.** The dog never leaves the floor. It loses one life at a time, and only to a number that's
+  awake and covers its tile. No tick ends with such a number there and no life lost.
+- **Stars.** A page is marked with its chase's own working. One bite costs a star, and so does one
+  correction. Turning or restarting a page never loses what was marked. Adding up the best attempts
+  is only tested.
 
-The proofs cover the calls that return. Nothing proves that the game can't panic.
+The proofs are about the game's state, and none is about the screen. They count in ticks, and that
+one takes 40 ms is only tested. They also rely on a few helpers that are only tested: which tiles the
+furniture covers, how a large number is centered, and whether two numbers overlap or touch.
+
+A tick is proved to end, but nothing proves that the game can't panic. Overflow and indexes are
+checked at run time, and the proofs cover the calls that return.
 
 ## What's only tested
 
-- In random play, the working accounts for every number and sign that appears or vanishes.
+- In random play, on real pages and in crowded kitchens, every tick matches a plain model of the rules
+  (src/model.tests).
+- In random play, the screen shows the dog, the numbers and the signs where they are, and the trails
+  show the steps that the numbers go on to take. The legend matches how each kind moves.
 - A search finds key presses, at five a second, that clear each of the ten pages with no bite and no
   correction, for a few seeds.
-- The stars, the screens, the keys and the printed working. test/run.py clears a page in the built
-  program.
+- The keys, the margin, the report, and that every clearing's working is printed at the end.
+  test/run.py clears a page in the built program.
