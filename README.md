@@ -46,8 +46,9 @@ starts the page again, Enter turns it once it's cleared, and `q` quits.
   line only uses what the lines above it had left, and no line is ever changed. Which sign a number
   picks up, and where an unused one goes back to, are only tested.
 - **Corrections.** After every tick, either the page is cleared or there are two numbers and a sign.
-  A correction never comes while there are. A twin comes in at least 12 tiles from the dog, counting
-  across plus up or down, clear of the dog and the other number, and dazed for 40 ticks.
+  The step that sends corrections does nothing while there are. Its twin comes in at least 12 tiles
+  from the dog, counting across plus up or down, clear of the dog and the other number, and dazed for
+  40 ticks. That nothing else sends a correction is only tested.
 - **Bites.** The dog never leaves the floor. It loses one life at a time, and only to a number that's
   awake and covers its tile. No tick ends with such a number there and no life lost.
 - **Stars.** A page is marked with its chase's own working. One bite costs a star, and so does one
