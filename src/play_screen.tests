@@ -150,6 +150,14 @@ test "a small number reads as its value and its sign" (number: PageNumber, seed:
   })
 }
 
+test "a huge answer doesn't hide a number that was beside the merger" {
+  var game = Game.new(124, 5)
+  game.steer(:up)
+  while game.chase.working.is_empty() { game.tick() }
+  expect game.chase.working[0].text() == "48 × 8 = 384"
+  expect text_of(Picture.of(game).at(game.chase.pursuers[0].tile)) == " 6 "
+}
+
 table pointing(symbol: Char) -> (Int, Int)? {
   '←'  => (-1, 0)
   '→'  => (1, 0)
