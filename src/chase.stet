@@ -100,6 +100,13 @@ spec fn is_settled(pursuers: [Pursuer]) -> Bool {
   }
 }
 
+// Whether no number is on top of another.
+spec fn are_apart(pursuers: [Pursuer]) -> Bool {
+  every b in 0..pursuers.size {
+    every a in 0..b { not pursuers[a].overlaps(pursuers[b]) }
+  }
+}
+
 pub fn Chase.tick(edit self) {
   // The game never freezes in a tick.
   claim terminates
@@ -124,6 +131,9 @@ pub fn Chase.tick(edit self) {
 
   // A carrier that touches a number merges before the tick ends.
   claim if is_settled(old @pursuers) { is_settled(@pursuers) }
+
+  // No number is ever hidden under another, where it could bite unseen.
+  claim if is_settled(old @pursuers) and are_apart(old @pursuers) { are_apart(@pursuers) }
 
   // Every number chases the dog's tile by its own rule, and at its own pace. A bite stops them all
   // for 45 ticks, which is 1.8 s.

@@ -118,9 +118,10 @@ test "the dog, the numbers and the signs are drawn where they are" (number: Page
     for tile in tiles {
       cells = picture.at(tile)
       expect (cells[0].symbol == '🐶') == (tile == chase.dog.tile)
+      expect chase.pursuers.count(each => each.body().covers(tile)) <= 1
       if tile == chase.dog.tile { continue }
 
-      if chase.pursuers.last_where(each => each.body().covers(tile)) is some(each) {
+      if chase.pursuers.first_where(each => each.body().covers(tile)) is some(each) {
         for cell in cells {
           if "{cell.symbol}" == each.carried?.sign.symbol { continue }
           expect cell.style.reverse and cell.style.color == picture.color_of(each.number)
@@ -140,9 +141,7 @@ test "a small number reads as its value and its sign" (number: PageNumber, seed:
   watch(number, seed, (chase, picture) => {
     for each in chase.pursuers {
       body = each.body()
-      is_hidden =
-        body.covers(chase.dog.tile) or chase.pursuers.count(other => other.overlaps(each)) > 1
-      if is_hidden or body.bottom > body.top { continue }
+      if body.covers(chase.dog.tile) or body.bottom > body.top { continue }
 
       shown = tiles.filter(tile => body.covers(tile)).map(tile => text_of(picture.at(tile)))
       expect shown.join("").trim() == "{each.number}{each.carried?.sign.symbol else ""}"
