@@ -19,6 +19,7 @@ SPEC.md leaves these open. Each is decided for now as it says here.
 5. The working is what really happened: no number appears, changes or vanishes without a line in it.
 6. I'm never left on a page with nothing that can merge.
 7. The dog stays on the kitchen floor, and loses a life only to a number that's touching it.
+8. No number is ever hidden under another.
 
 ## Other rules
 - A page waits for the dog's first move. No sign starts on a trail, if there's a spot that isn't.
@@ -32,8 +33,10 @@ SPEC.md leaves these open. Each is decided for now as it says here.
 - A number picks up a sign that any part of it steps onto, and bites a dog that any part covers.
 - If a carrier touches two numbers at once, it merges with the one that's been in the kitchen longer.
   Between two that both started the page, it takes the one that comes first in the page's answer.
-- A merger's answer appears where its first number was, carries nothing, and is harmless for 0.8 s.
-  After a bite, every number is still and harmless for 1.8 s. Harmless numbers are drawn dim.
+- A merger's answer appears where its first number was. If it would cover a number with no sign there,
+  it takes the nearest tile that has room, and of those, the farthest from the dog.
+- An answer carries nothing, and is harmless for 0.8 s. After a bite, every number is still and
+  harmless for 1.8 s. Harmless numbers are drawn dim.
 - A correction's twin comes in at the clear entrance that's farthest from the dog, and waits for 1.6 s.
   Its minus lands where the dog started.
 - Looking at the answer and starting a page again are free. A page's best attempt counts, and every

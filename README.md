@@ -42,6 +42,8 @@ starts the page again, Enter turns it once it's cleared, and `q` quits.
   nothing to the working. In a tick that does, the proof doesn't tell equal numbers apart.
 - **Size.** A number that's farther from zero is never quicker, and never smaller. The paces
   themselves are only tested.
+- **Room.** No tick leaves one number on top of another. That they start apart, and that an answer
+  finds the nearest tile with room, are only tested.
 - **The working.** No number or sign appears, changes or vanishes without a line that says so. Each
   line only uses what the lines above it had left, and no line is ever changed. Which sign a number
   picks up, and where an unused one goes back to, are only tested.

@@ -107,6 +107,18 @@ spec fn are_apart(pursuers: [Pursuer]) -> Bool {
   }
 }
 
+// Part of the way through a tick, a carrier may be on top of a number that it's about to merge
+// with.
+spec fn only_carriers_overlap(pursuers: [Pursuer]) -> Bool {
+  every b in 0..pursuers.size {
+    every a in 0..b {
+      if pursuers[a].overlaps(pursuers[b]) {
+        pursuers[a].carried is not none or pursuers[b].carried is not none
+      }
+    }
+  }
+}
+
 pub fn Chase.tick(edit self) {
   // The game never freezes in a tick.
   claim terminates
@@ -170,6 +182,7 @@ spec fn turns_left(pursuers: [Pursuer]) -> Int { pursuers.count(each => each.is_
 fn Chase.move_numbers(edit self) {
   claim @dog == old @dog
   claim if is_settled(old @pursuers) { is_settled(@pursuers) }
+  claim if only_carriers_overlap(old @pursuers) { only_carriers_overlap(@pursuers) }
   claim movement.all_kept_their_rules(old self, self, stun: 0)
   claim if @working.size == old @working.size { movement.none_dawdled(old self, self, stun: 0) }
 
@@ -185,6 +198,7 @@ fn Chase.move_numbers(edit self) {
   // Mergers reorder the list, so each turn looks afresh for a number that hasn't had its own.
   while @pursuers.find_where(each => each.is_ready_to_step()) is some(mover) {
     decreases turns_left(@pursuers)
+    invariant if only_carriers_overlap(old @pursuers) { only_carriers_overlap(@pursuers) }
     invariant movement.all_kept_their_rules_so_far(old self, self)
     invariant if @working.size == old @working.size { movement.none_dawdled_so_far(old self, self) }
 
@@ -193,6 +207,7 @@ fn Chase.move_numbers(edit self) {
     while find_collision(@pursuers) is some((a, b)) {
       decreases @pursuers.size
       invariant turns_left(@pursuers) <= turns
+      invariant if only_carriers_overlap(old @pursuers) { only_carriers_overlap(@pursuers) }
       invariant @dog == old @dog and accounts.explains(old self, self)
       invariant movement.all_kept_their_rules_so_far(old self, self)
       invariant if @working.size == old @working.size {
@@ -209,6 +224,7 @@ fn Chase.take_turn(edit self, mover: Size) {
   claim @dog == old @dog and @working == old @working
   claim @pursuers == (old @pursuers).with_item_at(mover, @pursuers[mover])
   claim movement.took_its_turn(old @pursuers[mover], @pursuers[mover], old self)
+  claim if only_carriers_overlap(old @pursuers) { only_carriers_overlap(@pursuers) }
 
   var moved = copy @pursuers[mover]  // The step is only kept if nothing is in the way.
   moved.step_toward(@dog.tile)
@@ -219,8 +235,8 @@ fn Chase.take_turn(edit self, mover: Size) {
   @pursuers[mover] = moved
 }
 
-// Two numbers with no sign have no sum to do, so one waits for the other. But a number that has
-// grown on top of another doesn't hold it there.
+// Two numbers with no sign have no sum to do, so one waits for the other. The mover is in the
+// list too, and is left out by being under itself already.
 fn is_blocked(pursuers: [Pursuer], mover: Size, moved: Pursuer) -> Bool {
   require mover < pursuers.size
 
@@ -256,7 +272,8 @@ spec fn is_merger(sum: Sum, first: Pursuer, second: Pursuer, remaining: [Pursuer
     and (sum.answer.value() == 0
       or (remaining.last() is some(answer)
         and answer.number == sum.answer
-        and answer.tile == first.tile
+        and (answer.tile == first.tile
+          or not has_room(sum.answer, first.tile, remaining[..remaining.size - 1]))
         and answer.carried is none))
 }
 
@@ -264,11 +281,13 @@ fn Chase.collide(edit self, a: Size, b: Size) {
   require a < b < @pursuers.size
   proved require must_merge(@pursuers[a], @pursuers[b])
 
-  // The line is these two numbers' own sum, and its answer appears where the first of them was.
+  // The line is these two numbers' own sum, and its answer appears where the first of them was,
+  // if it has room there.
   claim @working.last() is some(:merger(sum))
     and (is_merger(sum, old @pursuers[a], old @pursuers[b], @pursuers)
       or is_merger(sum, old @pursuers[b], old @pursuers[a], @pursuers))
 
+  claim if only_carriers_overlap(old @pursuers) { only_carriers_overlap(@pursuers) }
   claim @dog == old @dog and @working.size == old @working.size + 1
   claim @pursuers.size < old @pursuers.size and turns_left(@pursuers) <= turns_left(old @pursuers)
   claim every now in @pursuers {
@@ -285,11 +304,10 @@ fn Chase.collide(edit self, a: Size, b: Size) {
 
   sum = arithmetic.merge(first.operand(), second.operand()) else panic("one of them carries a sign")
   if second.carried is some(unused) { @floor.push(unused) }
-  if Pursuer.of(sum.answer, first.tile, daze_after_merger) is some(answer) {
-    @pursuers.push(answer)
-  }
+  tile = tile_for_answer(sum.answer, first.tile, @pursuers, @dog.tile)
+  if Pursuer.of(sum.answer, tile, daze_after_merger) is some(answer) { @pursuers.push(answer) }
 
-  @bursts.push(Burst { cause: :merger(sum), tile: first.tile })
+  @bursts.push(Burst { cause: :merger(sum), tile })
   @working.push(:merger(sum))
   spec line = @working[@working.size - 1]
   prove every item: accounts.Item {
@@ -298,6 +316,25 @@ fn Chase.collide(edit self, a: Size, b: Size) {
         + accounts.brought(line, item)
         - accounts.used(line, item)
   }
+}
+
+// An answer may grow onto a carrier, since those two then merge, but not onto any other number.
+fn has_room(answer: Integer, tile: Tile, others: [Pursuer]) -> Bool {
+  body = chasing.body(answer, tile)
+  others.all(other => other.carried is not none or not body.overlaps(other.body()))
+}
+
+// Chooses the nearest tile to `wanted` that has room, and of those, the farthest from the dog.
+// A page leaves at most three other numbers, and they can't block every row.
+fn tile_for_answer(answer: Integer, wanted: Tile, others: [Pursuer], dog: Tile) -> Tile {
+  claim has_room(answer, result, others)
+  claim if has_room(answer, wanted, others) { result == wanted }
+
+  if has_room(answer, wanted, others) { return wanted }
+  kitchen.tiles
+      .filter(tile => has_room(answer, tile, others))
+      .min_by(tile => (chasing.distance(tile, wanted), -chasing.distance(tile, dog)))
+    else panic("the kitchen has room for an answer")
 }
 
 // Once wrong sums have left nothing that can merge, the homework sends in what's missing. Every
@@ -309,6 +346,7 @@ fn Chase.correct(edit self) {
   claim @pursuers.is_empty() or @has_something_to_merge()
   claim @dog == old @dog
   claim if is_settled(old @pursuers) { is_settled(@pursuers) }
+  claim if are_apart(old @pursuers) { are_apart(@pursuers) }
   claim if @working.size == old @working.size { @pursuers == old @pursuers }
   claim every now in @pursuers {
     (old @pursuers).has(now) or movement.has_just_arrived(now, old self, self)

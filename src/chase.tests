@@ -114,6 +114,17 @@ test "an answer that grows onto a carrier merges with it at once" {
   expect chase.sums() == ["3 × 99 = 297", "1 + 297 = 298"]
 }
 
+test "an answer that would grow onto a number with no sign appears beside it" {
+  var chase = Chase {
+    pursuers: [number_at(21, 6, 3), number_at(21, 9, 2), number_at(50, 11, 3)],
+    floor: [sign_at(:times, 9, 3)],
+  }
+
+  chase.wait(17)
+  expect chase.sums() == ["21 × 21 = 441"] and chase.numbers() == ["50", "441"]
+  expect chase.pursuers.map(each => each.tile) == [Tile { x: 11, y: 3 }, Tile { x: 8, y: 3 }]
+}
+
 test "a bite costs one life, and gives the dog time to get away" {
   var chase = Chase {
     pursuers: [number_at(1, 8, 12), number_at(1, 12, 12)],
@@ -198,18 +209,23 @@ test "numbers that have used up their signs get a minus" {
 }
 
 test "a twin arrives clear of the dog and of the other number, wherever they are" {
-  tiles = List.filled_by(kitchen.side * kitchen.side, at => Tile {
-    x: at % kitchen.side,
-    y: at / kitchen.side,
-  })
-
-  for tile in tiles {
+  for tile in kitchen.tiles {
     lone = number_at(1_000_000, tile.x, tile.y)
-    for dog in tiles {
+    for dog in kitchen.tiles {
       arrival = chasing.body(lone.number, entrance_for_twin(lone, dog))
       expect not arrival.covers(dog) and not arrival.touches(lone.body())
     }
   }
+}
+
+test "an answer always finds room among three others, however huge" (
+  wanted: Tile,
+  taken: [Tile; 3],
+) {
+  others = taken.map(tile => number_at(1_000_000, tile.x, tile.y))
+  answer = Integer.from_int(1_000_000)
+  body = chasing.body(answer, tile_for_answer(answer, wanted, others, kitchen.mat))
+  expect not others.any(other => other.body().overlaps(body))
 }
 
 test "a twin comes in at the far side, and waits for 1.6 s before it sets off" {

@@ -7,6 +7,9 @@ pub type Coordinate = Int where 0 <= it < side
 // (0, 0) is the top left.
 pub data Tile { x: Coordinate, y: Coordinate }
 
+// Row by row, from the top left.
+pub const tiles: List<Tile> = List.filled_by(side * side, at => Tile { x: at % side, y: at / side })
+
 pub table Direction | dx: Int | dy: Int {
   up                | 0       | -1
   down              | 0       | 1

@@ -76,7 +76,7 @@ pub fn Model.tick(edit self, dog: Spot) {
   @now += ms_per_tick
   while @numbers.find_where(number => number.steps_at == @now) is some(at) {
     @step(at, dog)
-    while @touching_pair() is some((older, newer)) { @merge(older, newer) }
+    while @touching_pair() is some((older, newer)) { @merge(older, newer, dog) }
   }
 
   @correct(dog)
@@ -122,7 +122,7 @@ fn Number.precedence(self) -> (Bool, Int, Int) {
   (@sign is not none, @value, strength)
 }
 
-fn Model.merge(edit self, older: Int, newer: Int) {
+fn Model.merge(edit self, older: Int, newer: Int, dog: Spot) {
   (b, a) = (@numbers.remove(newer), @numbers.remove(older))
   (first, second) = if a.precedence() >= b.precedence() { (a, b) } else { (b, a) }
   (symbol, answer) = match first.sign?.sign else panic("the first is a carrier") {
@@ -135,8 +135,27 @@ fn Model.merge(edit self, older: Int, newer: Int) {
   @working.push("{first.value} {symbol} {right} = {answer}")
   if second.sign is some(unused) { @floor.push(unused) }
   if answer != 0 {
-    @numbers.push(Number.new(answer, first.spot, wakes_at: @now + 800))
+    @numbers.push(Number.new(answer, @spot_for(answer, first.spot, dog), wakes_at: @now + 800))
   }
+}
+
+fn steps_between(a: Spot, b: Spot) -> Int { (a.x - b.x).abs() + (a.y - b.y).abs() }
+
+// Looks one step farther from `wanted` each time, until the answer is on no number without a sign.
+fn Model.spot_for(self, answer: Int, wanted: Spot, dog: Spot) -> Spot {
+  spots = List.filled_by(19 * 19, at => Spot { x: at % 19, y: at / 19 })
+  for reach in 0..=36 {
+    clear = spots.filter(spot => {
+      steps_between(spot, wanted) == reach
+        and not @numbers.any(
+          other => other.sign is none and Number.new(answer, spot).is_within(0, other)
+        )
+    })
+
+    if clear.max_by(spot => steps_between(spot, dog)) is some(spot) { return spot }
+  }
+
+  panic("some spot is always clear")
 }
 
 const entrances = [(0, 4), (5, 0), (13, 0), (18, 4), (0, 9), (18, 9), (0, 18), (18, 18)]
@@ -149,7 +168,7 @@ fn Model.correct(edit self, dog: Spot) {
     twins = entrances
       .map(((x, y)) => Number.new(lone.value, Spot { x, y }, wakes_at: @now + 1600))
       .filter(twin => not twin.is_within(1, lone) and not twin.tiles().has(dog))
-    farthest = twins.max_by(twin => (twin.spot.x - dog.x).abs() + (twin.spot.y - dog.y).abs())
+    farthest = twins.max_by(twin => steps_between(twin.spot, dog))
     @numbers.push(farthest else panic("one entrance is always clear"))
     @working.push("Correction: another {lone.value}")
   }
