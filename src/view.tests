@@ -83,6 +83,13 @@ test "a bite is shown for a moment" {
   expect not screen.after("", 31).contains("CHOMP!")
 }
 
+test "a bite just after a merger doesn't turn its sum into a wrong one" {
+  var screen = Screen { game: Game.new(14, 6) }
+  text = screen.after("w", 144)
+  expect screen.game.chase.working.map(line => line.text()) == ["3 − 8 = -5"]
+  expect text.contains("CHOMP!") and text.count("8 = -5") == text.count("3 − 8 = -5")
+}
+
 test "no keys make the screen panic, at any size" (seed: Int, choices: List<u8>, size: (u8, u8)) {
   var screen = Screen { game: Game.new(seed, 1 + seed.floor_mod(10)) }
   for choice in choices.first_items(20) {
