@@ -366,8 +366,7 @@ test "a page goes just as the model does" (number: PageNumber, seed: Int) {
 fn any_tile(edit rng: Rng) -> Tile { Tile { x: rng.below(19), y: rng.below(19) } }
 
 // Real pages seldom reach a three-way touch, a tie between carriers or a pile of huge numbers.
-test "so does a crowded kitchen" (seed: Int) {
-  var rng = random.new(seed)
+pub fn crowded_kitchen(edit rng: Rng) -> Chase {
   values = [1, 2, 5, 5, 5, -5, -8, 9, 12, -37, 99, 100, -999, 1000, 12_345]
   var pursuers = List<Pursuer>(), floor = List<Token>()
   for _ in 0..8 {
@@ -380,5 +379,11 @@ test "so does a crowded kitchen" (seed: Int) {
     floor.push(Token { sign, home: any_tile(edit rng) })
   }
 
-  expect_to_match_model(Chase { pursuers, floor }, 400, edit rng)
+  Chase { pursuers, floor }
+}
+
+test "a crowded kitchen goes just as the model does" (seed: Int) {
+  var rng = random.new(seed)
+  chase = crowded_kitchen(edit rng)
+  expect_to_match_model(chase, 400, edit rng)
 }

@@ -1,5 +1,8 @@
 import big { Integer }
+import random
 import ./arithmetic { Sign }
+import ./chase { crowded_kitchen }
+import ./kitchen { Direction }
 import ./pursuer { Token }
 
 // The rows of a kitchen that has only this number, on the tile (5, 4).
@@ -44,6 +47,26 @@ test "a merger's sum is written beside it in full, even in a corner" {
   )
 
   expect frame.text().contains(sum.text())
+}
+
+// Part of a sum can read as a wrong one, as 8 = -5 does.
+test "whatever is nearby, a caption is shown whole or not at all" (seed: Int) {
+  var rng = random.new(seed)
+  var crowd = crowded_kitchen(edit rng)
+  for _ in 0..30 {
+    crowd.steer(Direction.all[rng.below(4)])
+    for _ in 0..4 { crowd.tick() }
+
+    captions = crowd.working.map(line => " {line.text()} ") + [" CHOMP! "]
+    for row in draw(crowd).runs() {
+      for run in row {
+        if run.style.background != :numbered(16) or run.style.reverse { continue }
+        var leftover = copy run.text
+        for caption in captions { leftover = leftover.replace(caption, "") }
+        expect leftover == ""
+      }
+    }
+  }
 }
 
 test "each huge digit looks like itself" {
