@@ -25,6 +25,8 @@ pub fn Tile.neighbor(self, direction: Direction) -> Tile? {
 // A rectangle of tiles, which includes all four of its edges.
 pub data Area { left: Coordinate, top: Coordinate, right: Coordinate, bottom: Coordinate }
 
+pub fn Tile.area(self) -> Area { Area { left: @x, top: @y, right: @x, bottom: @y } }
+
 pub fn Area.covers(self, tile: Tile) -> Bool {
   @left <= tile.x <= @right and @top <= tile.y <= @bottom
 }

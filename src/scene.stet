@@ -33,9 +33,8 @@ pub fn draw(chase: Chase) -> Frame {
   for piece in Furniture.all { draw_furniture(edit frame, piece) }
   for each in chase.pursuers { draw_trail(edit frame, each, chase.dog.tile) }
   for piece in Furniture.all { draw_label(edit frame, piece) }
-
-  // Bursts go under the signs and the numbers, so they never hide anything that matters.
-  for each in chase.bursts { draw_burst(edit frame, each, chase.pursuers) }
+  for each in chase.bursts { draw_sparks(edit frame, each) }
+  draw_captions(edit frame, chase)
   for token in chase.floor {
     frame.put(token.home.x * tile_columns, token.home.y, "({token.sign.symbol})", sign_style)
   }
@@ -85,28 +84,10 @@ fn draw_label(edit frame: Frame, piece: Furniture) {
   frame.put(column, (area.top + area.bottom) / 2, piece.label, furniture_style)
 }
 
-fn draw_burst(edit frame: Frame, shown: Burst, pursuers: [Pursuer]) {
-  tile = shown.tile
-  match shown.cause {
-    :bite => {
-      spot = Area { left: tile.x, top: tile.y, right: tile.x, bottom: tile.y }
-      draw_caption(edit frame, spot, " CHOMP! ", :numbered(203), pursuers)
-    }
-    :merger(sum) => {
-      if sum.answer.is_zero() { draw_sparks(edit frame, tile, 1 + shown.age / 6) }
-      draw_caption(
-        edit frame,
-        chasing.body(sum.answer, tile),
-        " {sum.text()} ",
-        :numbered(231),
-        pursuers,
-      )
-    }
-  }
-}
-
-// A ring of zeros, flying outward.
-fn draw_sparks(edit frame: Frame, center: Tile, radius: Int) {
+// A ring of zeros, flying outward from two numbers that have canceled.
+fn draw_sparks(edit frame: Frame, shown: Burst) {
+  if not (shown.cause is :merger(sum) and sum.answer.is_zero()) { return }
+  (center, radius) = (shown.tile, 1 + shown.age / 6)
   for dy in -1..=1 {
     for dx in -1..=1 {
       x = Coordinate.of(center.x + dx * radius) else continue
@@ -119,22 +100,32 @@ fn draw_sparks(edit frame: Frame, center: Tile, radius: Int) {
   }
 }
 
-// Writes on the nearest row above or below `area` where no number is in the way, if one is close.
-fn draw_caption(edit frame: Frame, area: Area, text: Str, color: Color, pursuers: [Pursuer]) {
-  width = text.char_count()
-  centered = ((area.left + area.right + 1) * tile_columns - width) / 2
-  left = max(min(centered, columns - width), 0)
-  for row in [area.top - 1, area.bottom + 1, area.top - 2, area.bottom + 2] {
-    is_taken = pursuers.any(each => {
-      body = each.body()
-      body.top <= row <= body.bottom
-        and body.left * tile_columns < left + width
-        and left < (body.right + 1) * tile_columns
-    })
+// Part of a sum can read as a wrong one, so a caption keeps clear of all that could cover it. The
+// latest has first choice of a place.
+fn draw_captions(edit frame: Frame, chase: Chase) {
+  var taken = chase.pursuers.map(each => each.body()) + chase.floor.map(token => token.home.area())
+  taken.push(chase.dog.tile.area())
+  for each in reverse chase.bursts { draw_caption(edit frame, each, edit taken) }
+}
 
-    if 0 <= row < rows and not is_taken {
-      return frame.put(left, row, text, Style { color, background: :numbered(16), bold: true })
-    }
+// Writes on the nearest row above or below the burst that's free, if one is close, and takes it.
+fn draw_caption(edit frame: Frame, shown: Burst, edit taken: List<Area>) {
+  (subject, text, color) = match shown.cause {
+    :bite => (shown.tile.area(), " CHOMP! ", Color.numbered(203))
+    :merger(sum) => (chasing.body(sum.answer, shown.tile), " {sum.text()} ", Color.numbered(231))
+  }
+
+  width = text.char_count()
+  centered = ((subject.left + subject.right + 1) * tile_columns - width) / 2
+  column = max(min(centered, columns - width), 0)
+  right = Coordinate.of((column + width - 1) / tile_columns) else return
+  for y in [subject.top - 1, subject.bottom + 1, subject.top - 2, subject.bottom + 2] {
+    row = Coordinate.of(y) else continue
+    place = Area { left: column / tile_columns, top: row, right, bottom: row }
+    if taken.any(area => area.overlaps(place)) { continue }
+
+    taken.push(place)
+    return frame.put(column, row, text, Style { color, background: :numbered(16), bold: true })
   }
 }
 

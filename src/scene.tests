@@ -39,11 +39,11 @@ test "a number with too many digits for that is still shown in full" {
 
 test "a merger's sum is written beside it in full, even in a corner" {
   sum = arithmetic.Sum.new(Integer.from_int(each(0, 12)), :times, Integer.from_int(12))
-  var frame = Frame.new((columns, rows))
-  draw_burst(
+  var frame = Frame.new((columns, rows)), taken = List<Area>()
+  draw_caption(
     edit frame,
     Burst { cause: :merger(sum), tile: Tile { x: each(0, 18), y: each(0, 18) } },
-    [],
+    edit taken,
   )
 
   expect frame.text().contains(sum.text())
