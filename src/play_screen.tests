@@ -215,6 +215,14 @@ test "the trails show every step that the numbers will take, and no other" (
   })
 }
 
+test "the table's label doesn't hide a number's next step" {
+  var game = Game.new(1, 8)
+  game.steer(:down)
+  for _ in 0..120 { game.tick() }
+  expect game.chase.pursuers.any(each => each.tile == Tile { x: 9, y: 7 })
+  expect text_of(Picture.of(game).at(Tile { x: 9, y: 8 })).contains("↓")
+}
+
 test "furniture is drawn on just the tiles that stop the dog" {
   picture = Picture.of(Game.new(1, 1))
   start = Game.new(1, 1).chase
