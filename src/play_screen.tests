@@ -171,6 +171,9 @@ table pointing(symbol: Char) -> (Int, Int)? {
 
 fn is_mark(cell: Cell) -> Bool { cell.symbol == '·' or pointing(cell.symbol) is not none }
 
+// Only a caption is written on black.
+fn is_caption(cell: Cell) -> Bool { cell.style.background == :numbered(16) }
+
 // One step of a number's way to the dog.
 data Stride { color: Color, from: Tile, to: Tile }
 
@@ -203,13 +206,12 @@ test "the trails show every step that the numbers will take, and no other" (
       }
     }
 
-    if not chase.bursts.is_empty() { return }  // A burst is drawn over the trails.
     for stride in strides {
       cells = picture.at(stride.to)
       is_covered = stride.to == chase.dog.tile
         or chase.pursuers.any(each => each.body().covers(stride.to))
         or chase.floor.any(token => token.home == stride.to)
-        or cells.any(cell => cell.symbol is 'a'..='z')  // the furniture's labels
+        or cells.any(cell => is_caption(cell))
       expect is_covered or cells.any(cell => is_mark(cell) and cell.style.color == stride.color)
     }
   })
