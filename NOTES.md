@@ -28,8 +28,8 @@ SPEC.md leaves these open. Each is decided for now as it says here.
 - Of two keys that come before the dog is ready, the later one counts.
 - A number with two digits is two tiles wide. From 100 it's five wide and three tall, from 1,000 seven
   wide, and from 10,000 nine, where it stops growing.
-- Numbers, signs, bursts and the furniture's labels are drawn over the trails.
-- A merger's sum, or a bite's CHOMP!, is written beside it for 1.2 s, whole or not at all. It's left out
+- The dog, the numbers, the signs and the captions are drawn over the trails, and nothing else is.
+- A caption shows a merger's sum or a bite's CHOMP! for 1.2 s, whole or not at all. It's left out
   while the two rows above and the two below are all taken.
 - The margin shows the latest eight rows of the working.
 - A number picks up a sign that any part of it steps onto, and bites a dog that any part covers.

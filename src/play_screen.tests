@@ -5,6 +5,7 @@ import ./arithmetic { Sign, Sum }
 import ./chase { Chase }
 import ./kitchen { Direction, Tile }
 import ./pages { PageNumber }
+import ./player
 import ./pursuer { Pursuer }
 
 // The rows under the heading "Working", without the blank ones at the end.
@@ -177,44 +178,52 @@ fn is_caption(cell: Cell) -> Bool { cell.style.background == :numbered(16) }
 // One step of a number's way to the dog.
 data Stride { color: Color, from: Tile, to: Tile }
 
+fn expect_true_trails(chase: Chase, picture: Picture) {
+  var strides = List<Stride>()
+  for each in chase.pursuers {
+    way = walk(each, chase.dog.tile)
+    for at in 1..way.size {
+      strides.push(Stride { color: picture.color_of(each.number), from: way[at - 1], to: way[at] })
+    }
+  }
+
+  for tile in tiles {
+    for cell in picture.at(tile) {
+      if not is_mark(cell) { continue }
+      expect strides.any(stride => {
+        heading = (tile.x - stride.from.x, tile.y - stride.from.y)
+        stride.to == tile
+          and stride.color == cell.style.color
+          and (pointing(cell.symbol) else heading) == heading
+      })
+    }
+  }
+
+  for stride in strides {
+    cells = picture.at(stride.to)
+    is_covered = stride.to == chase.dog.tile
+      or chase.pursuers.any(each => each.body().covers(stride.to))
+      or chase.floor.any(token => token.home == stride.to)
+      or cells.any(cell => is_caption(cell))
+    expect is_covered or cells.any(cell => is_mark(cell) and cell.style.color == stride.color)
+  }
+}
+
 test "the trails show every step that the numbers will take, and no other" (
   number: PageNumber,
   seed: Int,
 ) {
-  watch(number, seed, (chase, picture) => {
-    var strides = List<Stride>()
-    for each in chase.pursuers {
-      way = walk(each, chase.dog.tile)
-      for at in 1..way.size {
-        strides.push(Stride {
-          color: picture.color_of(each.number),
-          from: way[at - 1],
-          to: way[at],
-        })
-      }
-    }
+  watch(number, seed, expect_true_trails)
+}
 
-    for tile in tiles {
-      for cell in picture.at(tile) {
-        if not is_mark(cell) { continue }
-        expect strides.any(stride => {
-          heading = (tile.x - stride.from.x, tile.y - stride.from.y)
-          stride.to == tile
-            and stride.color == cell.style.color
-            and (pointing(cell.symbol) else heading) == heading
-        })
-      }
-    }
-
-    for stride in strides {
-      cells = picture.at(stride.to)
-      is_covered = stride.to == chase.dog.tile
-        or chase.pursuers.any(each => each.body().covers(stride.to))
-        or chase.floor.any(token => token.home == stride.to)
-        or cells.any(cell => is_caption(cell))
-      expect is_covered or cells.any(cell => is_mark(cell) and cell.style.color == stride.color)
-    }
-  })
+// Random play seldom cancels one pair while another is still chasing.
+test "they show through a zero's sparks too" {
+  var game = Game.new(each(0..3), 6)
+  for key in player.find_keys(game.chase, game.page) else panic("the search didn't clear it") {
+    if key is some(direction) { game.steer(direction) }
+    for _ in 0..player.ticks_per_key { game.tick() }
+    expect_true_trails(game.chase, Picture.of(game))
+  }
 }
 
 test "the table's label doesn't hide a number's next step" {

@@ -31,9 +31,8 @@ pub fn draw(chase: Chase) -> Frame {
   var frame = Frame.new((columns, rows))
   draw_floor(edit frame)
   for piece in Furniture.all { draw_furniture(edit frame, piece) }
-  for each in chase.pursuers { draw_trail(edit frame, each, chase.dog.tile) }
-  for piece in Furniture.all { draw_label(edit frame, piece) }
   for each in chase.bursts { draw_sparks(edit frame, each) }
+  for each in chase.pursuers { draw_trail(edit frame, each, chase.dog.tile) }
   draw_captions(edit frame, chase)
   for token in chase.floor {
     frame.put(token.home.x * tile_columns, token.home.y, "({token.sign.symbol})", sign_style)
@@ -76,10 +75,7 @@ fn draw_furniture(edit frame: Frame, piece: Furniture) {
 
     frame.put(left, y, line, furniture_style)
   }
-}
 
-fn draw_label(edit frame: Frame, piece: Furniture) {
-  area = piece.area
   column = ((area.left + area.right + 1) * tile_columns - piece.label.size) / 2
   frame.put(column, (area.top + area.bottom) / 2, piece.label, furniture_style)
 }

@@ -20,7 +20,7 @@ fn Screen.after(edit self, keys: Str, ticks: Int = 0) -> Text {
 
 test "the kitchen has its furniture and the dog" {
   var screen = Screen {}
-  expect screen.text().contains(each("fridge", "table", "🐶"))
+  expect screen.text().contains(each("fridge", "t·ble", "🐶"))  // A trail crosses the table.
 }
 
 test "the arrows and WASD move the dog" {
@@ -115,7 +115,7 @@ test "the whole screen, just after a merger" {
     │                                                         │
     │                             18                          │ When two touch
     │                     ╭─────↓───────╮                     │ The sign's carrier
-    │                     │    table    │                     │ goes first. If both
+    │                     │    t·ble    │                     │ goes first. If both
     │                     ╰─────·───────╯                     │ carry, the greater.
     │                           ·                             │
     │                           ·              (−)            │ Working
