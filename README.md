@@ -40,17 +40,20 @@ starts the page again, Enter turns it once it's cleared, and `q` quits.
   not counting the time that it's dazed. On its turn it does step, unless it has no sign and another
   with none is in its way. That last part is proved of each turn, and of each whole tick that adds
   nothing to the working. In a tick that does, the proof doesn't tell equal numbers apart.
+- **Carrying.** On its turn, a number with no sign picks one up if it steps onto one, and not
+  otherwise. A carrier keeps its own. Which of two signs a number takes, and where an unused one goes
+  back to, are only tested.
 - **Size.** A number that's farther from zero is never quicker, and never smaller. The paces
   themselves are only tested.
-- **Room.** No tick leaves one number on top of another. That they start apart, and that an answer
-  finds the nearest tile with room, are only tested.
+- **Room.** No tick leaves one number on top of another. That they start apart, that there's
+  always room for an answer, and that it takes the nearest tile with room, are only tested.
 - **The working.** No number or sign appears, changes or vanishes without a line that says so. Each
-  line only uses what the lines above it had left, and no line is ever changed. Which sign a number
-  picks up, and where an unused one goes back to, are only tested.
+  line only uses what the lines above it had left, and no line is ever changed.
 - **Corrections.** After every tick, either the page is cleared or there are two numbers and a sign.
-  The step that sends corrections does nothing while there are. Its twin comes in at least 12 tiles
-  from the dog, counting across plus up or down, clear of the dog and the other number, and dazed for
-  40 ticks. That nothing else sends a correction is only tested.
+  That the dog can lure them together isn't proved. The step that sends corrections does nothing while
+  there are two numbers and a sign. It gives a lone number an equal twin, and sees that there's a minus.
+  The twin comes in at least 12 tiles from the dog, counting across plus up or down, clear of the dog
+  and the other number, and dazed for 40 ticks. That nothing else sends a correction is only tested.
 - **Bites.** The dog never leaves the floor. It loses one life at a time, and only to a number that's
   awake and covers its tile. No tick ends with such a number there and no life lost.
 - **Stars.** A page is marked with its chase's own working. One bite costs a star, and so does one
@@ -69,7 +72,8 @@ checked at run time, and the proofs cover the calls that return.
 - In random play, on real pages and in crowded kitchens, every tick matches a plain model of the rules
   (src/model.tests).
 - In random play, the screen shows the dog, the numbers and the signs where they are, and the trails
-  show the steps that the numbers go on to take. The legend matches how each kind moves.
+  show the steps that the numbers go on to take. The legend matches how each kind moves. A sum that's
+  written in the kitchen is never cut short.
 - A search finds key presses, at five a second, that clear each of the ten pages with no bite and no
   correction, for a few seeds.
 - The keys, the margin, the report, and that every clearing's working is printed at the end.

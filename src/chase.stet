@@ -224,6 +224,7 @@ fn Chase.take_turn(edit self, mover: Size) {
   claim @dog == old @dog and @working == old @working
   claim @pursuers == (old @pursuers).with_item_at(mover, @pursuers[mover])
   claim movement.took_its_turn(old @pursuers[mover], @pursuers[mover], old self)
+  claim movement.carries_what_it_ran_over(old @pursuers[mover], @pursuers[mover], old self)
   claim if only_carriers_overlap(old @pursuers) { only_carriers_overlap(@pursuers) }
 
   var moved = copy @pursuers[mover]  // The step is only kept if nothing is in the way.
@@ -350,6 +351,13 @@ fn Chase.correct(edit self) {
   claim if @working.size == old @working.size { @pursuers == old @pursuers }
   claim every now in @pursuers {
     (old @pursuers).has(now) or movement.has_just_arrived(now, old self, self)
+  }
+
+  // A lone number is sent all that it needs to cancel: its equal, and a minus somewhere.
+  claim if old @pursuers.size == 1 {
+    @pursuers.size == 2
+      and @pursuers[0].number == @pursuers[1].number
+      and accounts.in_kitchen(self, :sign(:minus)) > 0
   }
 
   // A twin is never an ambush. It comes in far away, and waits for 40 ticks, which is 1.6 s.

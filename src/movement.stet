@@ -51,6 +51,17 @@ pub spec fn took_its_turn(was: Pursuer, now: Pursuer, chase: Chase) -> Bool {
     }
 }
 
+// A carrier keeps its sign. Any other number picks one up just if its step takes it onto one.
+pub spec fn carries_what_it_ran_over(was: Pursuer, now: Pursuer, chase: Chase) -> Bool {
+  if was.carried is not none { return now.carried == was.carried }
+  ahead = chasing.body(was.number, next_tile(was, chase.dog.tile))
+  if now.carried is some(token) {
+    chase.floor.has(token) and ahead.covers(token.home)
+  } else {
+    every token in chase.floor { not ahead.covers(token.home) }
+  }
+}
+
 // Whether it was due to step, and didn't.
 pub spec fn missed_its_step(was: Pursuer, now: Pursuer, dog: Tile) -> Bool {
   is_due(was) and now.tile != next_tile(was, dog)
