@@ -38,6 +38,13 @@ test "a dog that sits still is eaten, and gets the same page again" {
   expect game == Game.new(1, 1)
 }
 
+test "every digit of the seed counts" {
+  other = 7 + 10.pow(each(0..=18))
+  expect List
+    .filled_by(pages.count, at => at + 1)
+    .any(number => { Game.new(7, number).chase != Game.new(other, number).chase })
+}
+
 test "a page can't be skipped" {
   var game = Game.new(1, 1)
   game.go_on()
