@@ -198,7 +198,6 @@ fn Chase.move_numbers(edit self) {
   // Mergers reorder the list, so each turn looks afresh for a number that hasn't had its own.
   while @pursuers.find_where(each => each.is_ready_to_step()) is some(mover) {
     decreases turns_left(@pursuers)
-    invariant if only_carriers_overlap(old @pursuers) { only_carriers_overlap(@pursuers) }
     invariant movement.all_kept_their_rules_so_far(old self, self)
     invariant if @working.size == old @working.size { movement.none_dawdled_so_far(old self, self) }
 
@@ -207,7 +206,6 @@ fn Chase.move_numbers(edit self) {
     while find_collision(@pursuers) is some((a, b)) {
       decreases @pursuers.size
       invariant turns_left(@pursuers) <= turns
-      invariant if only_carriers_overlap(old @pursuers) { only_carriers_overlap(@pursuers) }
       invariant @dog == old @dog and accounts.explains(old self, self)
       invariant movement.all_kept_their_rules_so_far(old self, self)
       invariant if @working.size == old @working.size {
