@@ -3,13 +3,18 @@
 ## Open questions
 SPEC.md leaves these open. Each is decided for now as it says here.
 - **What if neither number carries a sign?** There's no sum to do, so they don't merge. The one that
-  would have moved waits.
+  would have moved waits. So a few can block each other, short of where their trails lead, until the
+  dog moves (`--seed 85 --page 9`, then down once).
 - **What's the fixed rule when both carry one?** The greater number is written first, with its sign.
   Between equal numbers, minus beats times, and times beats plus. The unused sign goes back to where
   it lay.
 - **What if a carrier runs over a second sign?** It keeps the first, and the second stays there.
 - **What if wrong sums leave nothing that can cancel?** Once no merger is possible, a correction
   arrives, which costs a star: a twin for a lone number, and a minus sign if the kitchen has none.
+- **May a caption hide part of a trail?** It does, for up to 1.2 s. Keeping clear of the trails too would
+  leave many sums with no place but the margin.
+- **Should `q` ask first?** It doesn't, though it's next to `w` and `a`. The working is printed, but the
+  stars aren't carried into the next game.
 
 ## Rules that must always hold
 1. Every sum is exactly right, however large its numbers are.
