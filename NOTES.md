@@ -11,8 +11,8 @@ SPEC.md leaves these open. Each is decided for now as it says here.
 - **What if a carrier runs over a second sign?** It keeps the first, and the second stays there.
 - **What if wrong sums leave nothing that can cancel?** Once no merger is possible, a correction
   arrives, which costs a star: a twin for a lone number, and a minus sign if the kitchen has none.
-- **May a caption hide part of a trail?** It does, for up to 1.2 s. Keeping clear of the trails too would
-  leave many sums with no place but the margin.
+- **May a caption hide part of a trail?** It does, for up to 1.2 s. If it kept clear of the trails too,
+  it would be left out more often.
 - **Should `q` ask first?** It doesn't, though it's next to `w` and `a`. The working is printed, but the
   stars aren't carried into the next game.
 
