@@ -21,7 +21,8 @@ starts the page again, Enter turns it once it's cleared, and `q` quits.
 - **Larger numbers are slower,** and from 100 up they're huge.
 - **A number that runs over +, − or × carries it** into the next number that it touches, even at a
   corner, and is written first: a 3 that carries − into an 8 makes -5. If both carry a sign, the
-  greater goes first. Numbers with no sign just queue. Zero vanishes.
+  greater goes first. Between equal numbers, − beats ×, and × beats +. Numbers with no sign just
+  queue. Zero vanishes.
 - **A wrong sum isn't the end.** When nothing can merge, the homework sends in a correction.
 - **You have three lives a page.** A page earns a star for being cleared, one for no corrections and
   one for no bites.

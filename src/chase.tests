@@ -21,6 +21,8 @@ fn Chase.sums(self) -> List<Text> {
 
 fn Chase.numbers(self) -> List<Text> { @pursuers.map(each => "{each.number}") }
 
+pub fn with_working(start: Chase, working: List<Line>) -> Chase { Chase { ..start, working } }
+
 // In these tests the dog sits on the mat, at (9, 12).
 
 test "a page's numbers and signs are all laid out, apart" (number: PageNumber, seed: Int) {

@@ -11,6 +11,11 @@ fn Game.clear_page(edit self) {
   }
 }
 
+// For tests of the screen, since real play seldom fills the margin.
+pub fn with_working(start: Game, working: List<Line>) -> Game {
+  Game { ..start, chase: chase.with_working(start.chase, working) }
+}
+
 test "nothing moves before the first key, or in a pause" {
   var game = Game.new(1, 1)
   start = copy game.chase

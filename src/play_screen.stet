@@ -79,9 +79,10 @@ fn draw_rules(edit frame: Frame) {
   }
 
   frame.put(margin_left, 6, "Larger is slower.", Style {})
-  frame.put(margin_left, 8, "When two touch", heading)
+  frame.put(margin_left, 7, "When two touch", heading)
   merger = "The sign's carrier goes first. If both carry, the greater."
-  draw_in_margin(edit frame, 9, [Run { text: merger }], 3)
+  tie = "If equal, − beats ×, and × beats +."
+  draw_in_margin(edit frame, 8, [Run { text: merger }, Run { text: tie }], 5)
 }
 
 fn draw_working(edit frame: Frame, working: [Line]) {

@@ -93,6 +93,27 @@ test "the legend says how each kind of number really goes" {
   expect text_of(Picture.of(Game.new(1, 1)).legend(number)[5..]) == way
 }
 
+test "every page's margin has all the rules, even above eight rows of working" {
+  working = List.filled_by(each(0, 8), n => adding_ten(n))
+  picture = Picture.of(game.with_working(Game.new(1, each(1..=10)), working))
+  expected: List<Text> = [
+    "How they chase",
+    "odd  short way first",
+    "even diagonal first",
+    "neg  long way first",
+    "Larger is slower.",
+    "When two touch",
+    "The sign's carrier",
+    "goes first. If both",
+    "carry, the greater.",
+    "If equal, − beats ×,",
+    "and × beats +.",
+    "Working",
+  ]
+  expect picture.cells[2..2 + expected.size + working.size].map(row => text_of(row[60..]))
+    == expected + working.map(line => line.text())
+}
+
 test "each kind of number has its own color" {
   picture = Picture.of(Game.new(1, 1))
   colors = [1, 2, -1].map(n => picture.color_of(Integer.from_int(n)))

@@ -112,12 +112,12 @@ test "the whole screen, just after a merger" {
     │╰───────╯                                       ╰───────╯│ even diagonal first
     │                                                         │ neg  long way first
     │                                                         │ Larger is slower.
-    │                                                         │
-    │                             18                          │ When two touch
-    │                     ╭─────↓───────╮                     │ The sign's carrier
-    │                     │    t·ble    │                     │ goes first. If both
-    │                     ╰─────·───────╯                     │ carry, the greater.
-    │                           ·                             │
+    │                                                         │ When two touch
+    │                             18                          │ The sign's carrier
+    │                     ╭─────↓───────╮                     │ goes first. If both
+    │                     │    t·ble    │                     │ carry, the greater.
+    │                     ╰─────·───────╯                     │ If equal, − beats ×,
+    │                           ·                             │ and × beats +.
     │                           ·              (−)            │ Working
     │╭────╮           3 − 6 = -3                     ╭───────╮│ 3 − 6 = -3
     ││bin │               -3   →🐶~←   8             │treats ││
