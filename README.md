@@ -13,7 +13,8 @@ It needs a UTF-8 terminal of at least 80 by 24.
 ## Playing
 
 The arrows or WASD take a step, and run if held. Space pauses, `?` shows the page's answer, `r`
-starts the page again, Enter turns it once it's cleared, and `q` quits.
+starts the page again, Enter turns it once it's cleared, and `q` quits. It pauses the chase and asks
+first: `y` quits, and `n` or any other key of the game's stays. Ctrl-C quits at once.
 
 - **Dots show where each number will go** if you stay still. An odd number closes the shorter gap to
   you first, across or up and down, and then charges. An even one goes diagonally until it's in line

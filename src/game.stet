@@ -36,6 +36,8 @@ pub type Game {
   pub readonly chase: Chase,
   pub readonly phase: Phase = :waiting,
   pub readonly shows_answer: Bool = false,
+  // Whether the player has yet to confirm a `q`. Each of the player's other actions withdraws it.
+  pub readonly is_asking_to_quit: Bool = false,
   // Every clearing, in order. A page that's done again is here twice.
   pub readonly marked: List<Marked> = [],
 }
@@ -64,6 +66,7 @@ fn Game.turn_to(edit self, number: PageNumber) {
 }
 
 pub fn Game.steer(edit self, direction: Direction) {
+  @stay()
   if @phase is :waiting | :paused { @phase = :running }
   if @phase is :running { @chase.steer(direction) }
 }
@@ -73,17 +76,30 @@ pub fn Game.pause(edit self) {
 }
 
 pub fn Game.toggle_pause(edit self) {
+  @stay()
   if @phase is :paused { @phase = :running } else { @pause() }
 }
 
-pub fn Game.toggle_answer(edit self) { @shows_answer = not @shows_answer }
+pub fn Game.ask_to_quit(edit self) {
+  @pause()
+  @is_asking_to_quit = true
+}
+
+pub fn Game.stay(edit self) { @is_asking_to_quit = false }
+
+pub fn Game.toggle_answer(edit self) {
+  @stay()
+  @shows_answer = not @shows_answer
+}
 
 pub fn Game.restart_page(edit self) {
+  @stay()
   if @phase is not :finished { @turn_to(@number) }
 }
 
 // Goes on from a page that has ended.
 pub fn Game.go_on(edit self) {
+  @stay()
   match @phase {
     :eaten => @turn_to(@number)
     :cleared(_) => if @number < pages.count { @turn_to(@number + 1) } else { @phase = :finished }

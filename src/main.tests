@@ -12,11 +12,11 @@ with Env = FakeEnv.new(),
   Stdout, Console = FakeStdout.new(),
   Terminal = FakeTerminal.new()
 
-test "q quits, and the terminal is put back" {
-  // If the q were lost, the program would rightly keep running.
+test "q and y quit, and the terminal is put back" {
+  // If a key were lost, the program would rightly keep running.
   run_as_written()
   Stdin.after(1s, "a")
-  Stdin.after(2s, "q")
+  Stdin.after(2s, "qy")
   expect main() == 0 and Terminal.mode is :normal
   expect Stdout.out.contains("fridge")
 }
@@ -86,6 +86,7 @@ test "a cleared page's working is shown, and printed however the game ends" {
 
   expect screens.contains("Good dog!") and screens.contains("The dog ate the homework.")
   expect printed.contains("3 of 30 stars.") and printed.contains("--seed 1")
+  expect not screens.contains("Quit?")  // The school report doesn't ask.
 }
 
 test "every attempt that cleared a page is printed, in order, even after SIGTERM" {
@@ -98,7 +99,7 @@ test "every attempt that cleared a page is printed, in order, even after SIGTERM
     time += 4s
   }
 
-  if each(false, true) { Signals.after(time, :term) } else { Stdin.after(time, "q") }
+  if each(false, true) { Signals.after(time, :term) } else { Stdin.after(time, "qy") }
   _ = main()
   expect screens_and_printed().1 == """
     Page 1: Taking away
@@ -121,6 +122,41 @@ test "every attempt that cleared a page is printed, in order, even after SIGTERM
 test "with no seed, the homework is drawn at random, and its seed is printed" {
   run_as_written()  // The keys only work if each comes on time.
   Random.below.answer_next(12_345)
-  Stdin.after(play_perfectly(Game.new(12_345, 1), 1020ms) + 2s, "q")
+  Stdin.after(play_perfectly(Game.new(12_345, 1), 1020ms) + 2s, "qy")
   expect main() == 0 and screens_and_printed().1.ends_with("use --seed 12345\n")
+}
+
+test "quitting before the first move prints nothing" {
+  run_as_written()  // If a key were lost, the program would rightly keep running.
+  Env.arguments = ["--seed", "1"]
+  for at, key in ["Q", "N", "q", "Y"] { Stdin.after(1s * (at + 1), key) }
+  expect main() == 0 and screens_and_printed().1 == ""
+}
+
+test "the working is printed after y, and after Ctrl-C at the question" {
+  run_as_written()  // The keys only work if each comes on time.
+  Env.arguments = ["--seed", "84"]
+  var cleared = Game.new(84, 1), time = 1020ms
+  Stdin.after(time, "w")
+  cleared.steer(:up)
+  while cleared.phase is :running {
+    cleared.tick()
+    time += 40ms
+  }
+
+  Stdin.after(time + 400ms, "q")  // "All gone!" is showing.
+  (last_keys, exit_code) = each(("y", 0), ("\rq\x03", 130))
+  Stdin.after(time + 5s, last_keys)
+  expect main() == exit_code
+
+  (screens, printed) = screens_and_printed()
+  expect screens.find_bytes("Quit?") is some(asked) and screens[asked..].contains("Good dog!")
+  expect printed == """
+    Page 1: Taking away
+      4 − 4 = 0
+      ★★★  Full marks. Good dog!
+
+    To get the same homework again, use --seed 84
+
+    """
 }

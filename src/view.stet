@@ -10,9 +10,10 @@ const tick = 40ms
 
 // This runs again after every key or timer, so it changes the state only inside a handler.
 pub fn show(edit game: Game) {
-  if is_typed('q') { ui.quit() }
   ui.with_size((width, height) => {
     if width < columns or height < rows {
+      if is_typed('q') { ui.quit() }
+
       // Nobody should be bitten by a number that they can't see.
       if ui.every("tick", tick) { game.pause() }
       return ui.text(
@@ -23,7 +24,9 @@ pub fn show(edit game: Game) {
     handle_keys(edit game)
     if ui.every("tick", tick) { game.tick() }
     ui.canvas((edit frame) => {
-      frame.put_frame((width - columns) / 2, (height - rows) / 2, current_screen(game))
+      var screen = current_screen(game)
+      if game.is_asking_to_quit { draw_question(edit screen) }
+      frame.put_frame((width - columns) / 2, (height - rows) / 2, screen)
     })
   })
 }
@@ -47,7 +50,20 @@ fn sheet_screen(shown: Sheet, keys: Str) -> Frame {
   frame
 }
 
+// It takes the bottom row, where every screen has only its keys.
+fn draw_question(edit frame: Frame) {
+  question = " Quit? y quits, n stays "
+  frame.put(0, rows - 1, " ".repeat(columns), Style {})
+  frame.put((columns - question.size) / 2, rows - 1, question, Style { reverse: true, bold: true })
+}
+
 fn handle_keys(edit game: Game) {
+  if is_typed('q') {
+    if game.phase is :finished { ui.quit() } else { game.ask_to_quit() }
+  }
+
+  if game.is_asking_to_quit and is_typed('y') { ui.quit() }
+  if is_typed('n') { game.stay() }
   if pressed_direction() is some(direction) { game.steer(direction) }
   if ui.is_pressed(:char(' ')) { game.toggle_pause() }
   if ui.is_pressed(:char('?')) { game.toggle_answer() }

@@ -93,11 +93,12 @@ test "a bite just after a merger doesn't turn its sum into a wrong one" {
 test "no keys make the screen panic, at any size" (seed: Int, choices: List<u8>, size: (u8, u8)) {
   var screen = Screen { game: Game.new(seed, 1 + seed.floor_mod(10)) }
   for choice in choices.first_items(20) {
-    _ = screen.after(["w", "a", "s", "d", " ", "?", "\r", "r"][choice % 8], choice % 5)
+    key = ["w", "a", "s", "d", " ", "?", "\r", "r", "q", "n"][choice % 10]
+    _ = screen.after(key, choice / 10 % 5)
   }
 
   screen.session.resize((size.0, size.1))
-  expect screen.after("q") succeeds
+  expect screen.after("qy") succeeds
   expect screen.session.has_quit()
 }
 
@@ -149,4 +150,124 @@ test "a cleared page's working comes up once the last zero has had its moment, a
 
   // The stars carry over to the next page.
   expect screen.after("\r").lines()[0].ends_with("♥ ♥ ♥   ★ 3")
+}
+
+const question = "Quit? y quits, n stays"
+
+// Every row but the last, which has the keys or the question.
+fn above_keys(text: Str) -> Text { text.lines()[..23].join("\n") }
+
+test "q pauses the chase and asks, however often it's pressed, and n leaves it paused" {
+  var screen = Screen {}
+  running = screen.after("a", each(0, 5))
+  chase = copy screen.game.chase
+  asking = screen.after("qqqqq")
+  expect asking.lines()[23].trim() == question and asking.lines()[..21] == running.lines()[..21]
+  expect screen.after("", 750) == asking and not screen.session.has_quit()
+  expect screen.game.chase == chase and chase.lives == 3
+
+  paused = screen.after("n", 30)
+  expect paused.contains("Paused") and not paused.contains(question)
+  expect above_keys(paused) == above_keys(asking) and screen.game.chase == chase
+}
+
+test "a move takes the question away and carries the chase on, and y then does nothing" {
+  var screen = Screen {}
+  _ = screen.after("a", 5)
+  expect not screen.after("qw", 1).contains(question)
+  expect screen.game.chase.dog.tile == Tile { x: 8, y: 11 } and screen.game.phase is :running
+  _ = screen.after("y", 1)
+  expect screen.game.phase is :running and not screen.session.has_quit()
+}
+
+test "before the first move, capitals ask and answer too" {
+  var screen = Screen {}
+  waiting = screen.text()
+  expect screen.after("Q", 5).contains(question)
+  expect screen.after("N", 5) == waiting and screen.game == Game.new(1, 1)
+  _ = screen.after("qY")
+  expect screen.session.has_quit()
+}
+
+test "the question stays while a cleared page's sheet comes up, and Enter turns the page" {
+  var screen = Screen { game: Game.new(84, 1) }
+  _ = screen.after("w")
+  while screen.game.phase is :running { _ = screen.after("", 1) }
+  asking = screen.after("q")
+  expect asking.contains("All gone!") and asking.contains(question)
+
+  paper = screen.after("", 31)
+  expect ["4 − 4 = 0", "★★★  Full marks.", question].all(text => paper.contains(text))
+
+  next = screen.after("\r")
+  expect next.lines()[0].contains("Page 2 of 10") and next.lines()[0].ends_with("★ 3")
+  expect next.contains("Have a think") and not next.contains(question)
+}
+
+type Stage = waiting | running | paused | eaten | all_gone | sheet
+
+fn each_unfinished_game() -> Game {
+  stage = each(Stage.all)
+  var game = Game.new(if stage is :all_gone | :sheet { 84 } else { 1 }, 1)
+  match stage {
+    :waiting => {}
+    :running | :paused | :eaten => {
+      game.steer(:left)
+      for _ in 0..(if stage is :eaten { 500 } else { 5 }) { game.tick() }
+      if stage is :paused { game.pause() }
+    }
+    :all_gone | :sheet => {
+      game.steer(:up)
+      while game.phase is :running { game.tick() }
+      while stage is :sheet and not game.chase.bursts.is_empty() { game.tick() }
+    }
+  }
+
+  game
+}
+
+test "after q, any other key of the game's does what it would have done after n" {
+  game = each_unfinished_game()
+  key = each("w", "A", "\x1b[B", "\x1b[C", " ", "?", "\r", "r")
+  var direct = Screen { game }, after_n = Screen { game }
+  text = direct.after("q{key}", 2)
+  expect text == after_n.after("qn{key}", 2) and direct.game == after_n.game
+  expect not text.contains(question) and not direct.session.has_quit()
+}
+
+test "the question hides only the keys, and stays through q and keys that aren't the game's" {
+  var screen = Screen { game: each_unfinished_game() }
+  asking = screen.after("q")
+  asked = copy screen.game
+  expect screen.after(each("q", "Q", "x", "\t")) == asking and screen.game == asked
+  expect asking.lines()[23].trim() == question and not screen.session.has_quit()
+  expect above_keys(screen.after("n")) == above_keys(asking)
+  _ = screen.after("qy")
+  expect screen.session.has_quit()
+}
+
+test "with no question showing, y and n do nothing" {
+  game = each_unfinished_game()
+  var screen = Screen { game }
+  _ = screen.after(each("y", "Y", "n", "N"))
+  expect screen.game == game and not screen.session.has_quit()
+}
+
+test "q quits at once in a window that's too small, and only there" {
+  (size, quits) =
+    each(((79, 24), true), ((80, 23), true), ((0, 0), true), ((80, 24), false), ((120, 40), false))
+  var screen = Screen { session: ui.Session.new(each((79, 24), (80, 24))) }
+  if each(false, true) { _ = screen.text() }  // The key may come before the first frame.
+  screen.session.resize(size)
+  _ = screen.after("q")
+  expect screen.session.has_quit() == quits
+}
+
+test "a window that's too small hides the question until it's enlarged" {
+  var screen = Screen {}
+  asking = screen.after("aq")
+  screen.session.resize((79, 24))
+  expect not screen.after(each("y", "n", "w"), 5).contains(question)
+  screen.session.resize((80, 24))
+  expect screen.text() == asking and not screen.session.has_quit()
 }

@@ -35,6 +35,8 @@ try:
     os.write(keyboard, b"\r")
     wait_for("Page 2 of 10")
     os.write(keyboard, b"q")
+    wait_for("Quit? y quits, n stays")
+    os.write(keyboard, b"y")
     wait_for("Page 1: Taking away\r\n  4 − 4 = 0\r\n")
     wait_for("use --seed 84")
     assert game.wait(timeout=30) == 0
