@@ -61,8 +61,13 @@ first: `y` quits, and `n` or any other key of the game's stays. Ctrl-C quits at 
 - **Stars.** A page is marked with its chase's own working. One bite costs a star, and so does one
   correction. Turning or restarting a page never loses what was marked. Adding up the best attempts
   is only tested.
+- **Quitting.** Asking pauses a running chase and changes nothing else, and staying only takes the
+  question away. While it's asked, a tick leaves the question, the dog, the numbers, the signs, the
+  lives, the working and the marked pages as they were. The keys of a window that's large enough end an
+  unfinished game only by a `y` to a question that was already asked. That `q` asks, that `y` does
+  quit, what the other keys do to the question, and judging the window's size are only tested.
 
-The proofs are about the game's state, and none is about the screen. They count in ticks, and that
+No proof is about what's drawn on the screen. The proofs count in ticks, and that
 one takes 40 ms is only tested. They also rely on a few helpers that are only tested: which tiles the
 furniture covers, how a large number is centered, and whether two numbers overlap or touch.
 

@@ -119,6 +119,14 @@ spec fn only_carriers_overlap(pursuers: [Pursuer]) -> Bool {
   }
 }
 
+pub spec fn Chase.differs_only_in_bursts(self, other: Chase) -> Bool {
+  @dog == other.dog
+    and @pursuers == other.pursuers
+    and @floor == other.floor
+    and @working == other.working
+    and @lives == other.lives
+}
+
 pub fn Chase.tick(edit self) {
   // The game never freezes in a tick.
   claim terminates
@@ -158,8 +166,8 @@ pub fn Chase.tick(edit self) {
     movement.none_dawdled(old self, self, stun: if @lives < old @lives { 45 } else { 0 })
   }
 
-  // Once the dog has been eaten, nothing moves.
-  claim if old @lives == 0 { @pursuers == old @pursuers }
+  // Once the dog has been eaten or the page is cleared, nothing moves.
+  claim if old @lives == 0 or old @pursuers.is_empty() { @differs_only_in_bursts(old self) }
 
   burst.fade(edit @bursts)
   if @is_lost() or @is_cleared() { return }

@@ -41,6 +41,10 @@ pub type Game {
   // Every clearing, in order. A page that's done again is here twice.
   pub readonly marked: List<Marked> = [],
 }
+  // The chase never runs behind the question.
+  claim if @is_asking_to_quit { @phase is not :running }
+  // A page only ends when its chase has.
+  claim if @phase is :eaten | :cleared(_) | :finished { @chase.is_lost() or @chase.is_cleared() }
   // Only a tick marks a page, and turning or restarting one never loses an earlier page's working.
   claim every method except [tick] { @marked == old @marked }
   // A page that has ended stays ended, so it can't be marked twice or played on with no lives.
@@ -81,11 +85,22 @@ pub fn Game.toggle_pause(edit self) {
 }
 
 pub fn Game.ask_to_quit(edit self) {
+  // It pauses a running chase, and changes nothing else. So asking again changes nothing at all.
+  claim self == Game {
+    ..old self,
+    is_asking_to_quit: true,
+    phase: if old @phase is :running { :paused } else { old @phase },
+  }
+
   @pause()
   @is_asking_to_quit = true
 }
 
-pub fn Game.stay(edit self) { @is_asking_to_quit = false }
+pub fn Game.stay(edit self) {
+  claim self == Game { ..old self, is_asking_to_quit: false }
+
+  @is_asking_to_quit = false
+}
 
 pub fn Game.toggle_answer(edit self) {
   @stay()
@@ -117,6 +132,11 @@ pub fn Game.tick(edit self) {
       and page.was_bitten == (@chase.lives != 3)
   } else {
     @marked == old @marked
+  }
+
+  // The question stays, and meanwhile nothing moves and nothing is lost. Only bursts may fade.
+  claim if old @is_asking_to_quit {
+    self == Game { ..old self, chase: @chase } and @chase.differs_only_in_bursts(old @chase)
   }
 
   if @phase is :waiting | :paused { return }

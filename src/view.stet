@@ -58,12 +58,17 @@ fn draw_question(edit frame: Frame) {
 }
 
 fn handle_keys(edit game: Game) {
-  if is_typed('q') {
-    if game.phase is :finished { ui.quit() } else { game.ask_to_quit() }
+  // Only a y, in answer to a question that was already there, ends an unfinished game.
+  claim before ui.quit() {
+    old game.phase is :finished or (old game.is_asking_to_quit and is_typed('y') returned true)
   }
 
   if game.is_asking_to_quit and is_typed('y') { ui.quit() }
   if is_typed('n') { game.stay() }
+  if is_typed('q') {
+    if game.phase is :finished { ui.quit() } else { game.ask_to_quit() }
+  }
+
   if pressed_direction() is some(direction) { game.steer(direction) }
   if ui.is_pressed(:char(' ')) { game.toggle_pause() }
   if ui.is_pressed(:char('?')) { game.toggle_answer() }
