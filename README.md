@@ -47,8 +47,10 @@ first: `y` quits, and `n` or any other key of the game's stays. Ctrl-C quits at 
   back to, are only tested.
 - **Size.** A number that's farther from zero is never quicker, and never smaller. The paces
   themselves are only tested.
-- **Room.** No tick leaves one number on top of another. That they start apart, that there's
-  always room for an answer, and that it takes the nearest tile with room, are only tested.
+- **Room.** No tick leaves one number on top of another. A merger puts its answer on the nearest tile
+  to its first number that has room, counting across plus up or down. It has room wherever it covers
+  no number that has no sign. That numbers start apart, that there's always room for an answer, and
+  which of two equally near tiles it takes, are only tested.
 - **The working.** No number or sign appears, changes or vanishes without a line that says so. Each
   line only uses what the lines above it had left, and no line is ever changed.
 - **Corrections.** After every tick, either the page is cleared or there are two numbers and a sign.

@@ -271,6 +271,24 @@ fn find_collision(pursuers: [Pursuer]) -> (Size, Size)? {
   none
 }
 
+// These two say what `has_room` and `chasing.distance` should, so that a slip in either is caught.
+spec fn fits(answer: Integer, tile: Tile, others: [Pursuer]) -> Bool {
+  every other in others {
+    if other.carried is none { not chasing.body(answer, tile).overlaps(other.body()) }
+  }
+}
+
+spec fn steps_between(a: Tile, b: Tile) -> Int {
+  max(a.x - b.x, b.x - a.x) + max(a.y - b.y, b.y - a.y)
+}
+
+// Whether the answer has room on `tile`, and on no tile that's nearer to `wanted`.
+spec fn is_nearest_with_room(answer: Integer, tile: Tile, wanted: Tile, others: [Pursuer]) -> Bool {
+  fits(answer, tile, others) and every rival: Tile {
+    if fits(answer, rival, others) { steps_between(tile, wanted) <= steps_between(rival, wanted) }
+  }
+}
+
 // Whether `first` carried its sign into `second`, and any answer is the last of those `remaining`.
 spec fn is_merger(sum: Sum, first: Pursuer, second: Pursuer, remaining: [Pursuer]) -> Bool {
   arithmetic.merge(first.operand(), second.operand()) == sum
@@ -279,8 +297,12 @@ spec fn is_merger(sum: Sum, first: Pursuer, second: Pursuer, remaining: [Pursuer
     and (sum.answer.value() == 0
       or (remaining.last() is some(answer)
         and answer.number == sum.answer
-        and (answer.tile == first.tile
-          or not has_room(sum.answer, first.tile, remaining[..remaining.size - 1]))
+        and is_nearest_with_room(
+          sum.answer,
+          answer.tile,
+          first.tile,
+          remaining[..remaining.size - 1],
+        )
         and answer.carried is none))
 }
 
@@ -288,8 +310,8 @@ fn Chase.collide(edit self, a: Size, b: Size) {
   require a < b < @pursuers.size
   proved require must_merge(@pursuers[a], @pursuers[b])
 
-  // The line is these two numbers' own sum, and its answer appears where the first of them was,
-  // if it has room there.
+  // The line is these two numbers' own sum, and its answer appears on the nearest tile to the first
+  // of them that has room.
   claim @working.last() is some(:merger(sum))
     and (is_merger(sum, old @pursuers[a], old @pursuers[b], @pursuers)
       or is_merger(sum, old @pursuers[b], old @pursuers[a], @pursuers))
@@ -334,11 +356,10 @@ fn has_room(answer: Integer, tile: Tile, others: [Pursuer]) -> Bool {
 // Chooses the nearest tile to `wanted` that has room, and of those, the farthest from the dog.
 // A page leaves at most three other numbers, and they can't block every row.
 fn tile_for_answer(answer: Integer, wanted: Tile, others: [Pursuer], dog: Tile) -> Tile {
-  claim has_room(answer, result, others)
-  claim if has_room(answer, wanted, others) { result == wanted }
+  claim is_nearest_with_room(answer, result, wanted, others)
 
   if has_room(answer, wanted, others) { return wanted }
-  kitchen.tiles
+  kitchen.tiles()
       .filter(tile => has_room(answer, tile, others))
       .min_by(tile => (chasing.distance(tile, wanted), -chasing.distance(tile, dog)))
     else panic("the kitchen has room for an answer")

@@ -211,9 +211,9 @@ test "numbers that have used up their signs get a minus" {
 }
 
 test "a twin arrives clear of the dog and of the other number, wherever they are" {
-  for tile in kitchen.tiles {
+  for tile in kitchen.tiles() {
     lone = number_at(1_000_000, tile.x, tile.y)
-    for dog in kitchen.tiles {
+    for dog in kitchen.tiles() {
       arrival = chasing.body(lone.number, entrance_for_twin(lone, dog))
       expect not arrival.covers(dog) and not arrival.touches(lone.body())
     }

@@ -43,6 +43,18 @@ test "a dog that sits still is eaten, and gets the same page again" {
   expect game == Game.new(1, 1)
 }
 
+test "an answer with no room at its first number takes the nearest tile that has it" {
+  var game = Game.new(124, 5)
+  game.steer(:up)
+  while game.chase.working.is_empty() { game.tick() }
+  expect game.chase.working.map(line => line.text()) == ["48 × 8 = 384"]
+
+  // The 48 was in column 13, where 384 would cover the 6.
+  expect game.chase.pursuers.first_items(2)
+      .map(each => ("{each.number}", Int(each.tile.x), Int(each.tile.y)))
+    == [("6", 11, 11), ("384", 14, 11)]
+}
+
 test "every digit of the seed counts" {
   other = 7 + 10.pow(each(0..=18))
   expect List

@@ -7,8 +7,12 @@ pub type Coordinate = Int where 0 <= it < side
 // (0, 0) is the top left.
 pub data Tile { x: Coordinate, y: Coordinate }
 
-// Row by row, from the top left.
-pub const tiles: List<Tile> = List.filled_by(side * side, at => Tile { x: at % side, y: at / side })
+// Row by row, from the top left. It's a function because a proof can't read so long a constant.
+pub fn tiles() -> List<Tile> {
+  claim every tile: Tile { result.has(tile) } by { prove result[tile.y * side + tile.x] == tile }
+
+  List.filled_by(side * side, at => Tile { x: at % side, y: at / side })
+}
 
 pub table Direction | dx: Int | dy: Int {
   up                | 0       | -1
