@@ -69,9 +69,9 @@ first: `y` quits, and `n` or any other key of the game's stays. Ctrl-C quits at 
   unfinished game only by a `y` to a question that was already asked. That `q` asks, that `y` does
   quit, what the other keys do to the question, and judging the window's size are only tested.
 
-No proof is about what's drawn on the screen. The proofs count in ticks, and that
-one takes 40 ms is only tested. They also rely on a few helpers that are only tested: which tiles the
-furniture covers, how a large number is centered, and whether two numbers overlap or touch.
+No proof is about what's drawn on the screen. The proofs count in ticks, and that one takes 40 ms is
+only tested. They also rely on a few helpers that are only tested: which tiles the furniture covers,
+how a large number is centered, whether two numbers overlap or touch, and which letter was typed.
 
 A tick is proved to end, but nothing proves that the game can't panic. Overflow and indexes are
 checked at run time, and the proofs cover the calls that return.
@@ -85,5 +85,5 @@ checked at run time, and the proofs cover the calls that return.
   written in the kitchen is never cut short.
 - A search finds key presses, at five a second, that clear each of the ten pages with no bite and no
   correction, for a few seeds.
-- The keys, the margin, the report, and that every clearing's working is printed at the end.
-  test/run.py clears a page in the built program.
+- The keys, the margin, the report, where the question about quitting shows, and that every clearing's
+  working is printed at the end. test/run.py clears a page in the built program, and quits.
