@@ -34,8 +34,7 @@ None.
   chasing rules, that larger is slower, and the whole order of two carriers.
 - A number picks up a sign that any part of it steps onto, and bites a dog that any part covers.
 - A carrier that runs over a second sign keeps its first, and the second stays there.
-- Of two carriers, the greater is written first, with its sign. Between equal numbers, − beats ×, and
-  × beats +. The unused sign goes back to where it lay.
+- When two carriers merge, the first one's sign is used, and the other goes back to where it lay.
 - If a carrier touches two numbers at once, it merges with the one that's been in the kitchen longer.
   Between two that both started the page, it takes the one that comes first in the page's answer.
 - An answer has room wherever it covers no number that has no sign. Nearness counts tiles across plus

@@ -13,8 +13,8 @@ It needs a UTF-8 terminal of at least 80 by 24.
 ## Playing
 
 The arrows or WASD take a step, and run if held. Space pauses, `?` shows the page's answer, `r`
-starts the page again, Enter turns it once it's cleared, and `q` quits. It pauses the chase and asks
-first: `y` quits, and `n` or any other key of the game's stays. Ctrl-C quits at once.
+starts the page again, and Enter turns it once it's cleared. `q` pauses the chase and asks whether to
+quit: `y` quits, `n` stays, and a move carries on. Ctrl-C quits at once.
 
 - **Dots show where each number will go** if you stay still. An odd number closes the shorter gap to
   you first, across or up and down, and then charges. An even one goes diagonally until it's in line
@@ -65,9 +65,10 @@ first: `y` quits, and `n` or any other key of the game's stays. Ctrl-C quits at 
   is only tested.
 - **Quitting.** Asking pauses a running chase and changes nothing else, and staying only takes the
   question away. While it's asked, a tick leaves the question, the dog, the numbers, the signs, the
-  lives, the working and the marked pages as they were. The keys of a window that's large enough end an
-  unfinished game only by a `y` to a question that was already asked. That `q` asks, that `y` does
-  quit, what the other keys do to the question, and judging the window's size are only tested.
+  lives, the working and the marked pages as they were. Of the keys that the game handles in a window
+  that's large enough, only a `y` to a question that was already asked ends an unfinished game. That
+  `q` asks, that `y` does quit, what the other keys do to the question, Ctrl-C, and judging the
+  window's size are only tested.
 
 No proof is about what's drawn on the screen. The proofs count in ticks, and that one takes 40 ms is
 only tested. They also rely on a few helpers that are only tested: which tiles the furniture covers,
