@@ -16,9 +16,15 @@ None.
 10. While the question about quitting shows, nothing in the chase moves, and I lose no life, star or
     line of working.
 11. An answer appears on the nearest tile to its first number that has room.
+12. Every page that `--sums` accepts can cancel to zero by the answer that `?` shows, which uses each of
+    its numbers and signs exactly once.
+13. A sum means what it means at school, and no file makes the game crash or hang.
+14. My pages start with no number on top of another, on a sign or on the dog.
+15. The game never writes the file of sums, and reads no other.
 
 ## Other rules
-- A page waits for the dog's first move. No sign starts on a trail, if there's a spot that isn't.
+- A page waits for the dog's first move. No two numbers start touching. No sign starts under a number,
+  or on a trail if there's a free spot that isn't.
 - The dog takes at most one step every 80 ms. A 1 takes one every 280 ms, a 9 every 600 ms, and the
   slowest, from 1,000 up, every 1,080 ms. Size and speed go by distance from zero.
 - Of two keys that come before the dog is ready, the later one counts.
@@ -58,3 +64,16 @@ None.
   it would have done after `n`. A key that isn't the game's leaves it there.
 - A window that's too small hides the question, so `y` and `n` do nothing there. It's back once the
   window is large enough.
+- `?` puts as many whole sums as fit in the tip's row, and any others in place of the keys. The question
+  about quitting covers those while it shows.
+- A sheet's paper widens to hold its longest line. On the screen, a report of more than 15 pages has two
+  columns. It's printed in one.
+- In a file of sums, a tab counts as a space, and a byte-order mark is ignored. A line's 60 characters
+  don't include the spaces at its ends. A comment may be indented, and as long as I like.
+- A number may have leading zeros, and spaces after its minus, but none between its digits. `--3`, `+3`,
+  `2(3 + 4)`, a capital `X` and a total in brackets are refused.
+- A bad line's message gives the first thing that's found wrong with it.
+- Bad lines count toward the 30 pages, so a file with more gets just the one line about that. `--page` is
+  only checked once the file is good.
+- A pipe or a device is refused as a file that can't be read, since it might never end.
+- The last printed line doesn't put quotes around the file's name, even if it has spaces.
