@@ -1,61 +1,35 @@
-// An exercise is a chain of sums that ends in zero, such as 3 + 4 = 7 and then 7 − 7 = 0. A page
-// scatters its exercises' numbers and signs around the kitchen, so it always has an answer.
-import big { Integer }
-import ./arithmetic { Sign, Sum, exact }
+// An exercise is a sum that comes to zero, such as 3 + 4 − 7. A page scatters its exercises'
+// numbers and signs around the kitchen, so it always has an answer.
+import ./arithmetic { Sign, Sum }
+import ./term { Term }
 
-// The running total carries `sign` into `number`.
-pub data Link { sign: Sign, number: Int }
+pub type Exercise { term: Term }
+  // Its numbers and signs make zero, using each exactly once.
+  claim @term.value() == 0
+  // No number is a zero, or becomes one early, which would vanish and leave the rest behind.
+  claim @term is :step(left, _, right) and left.is_never_zero() and right.is_never_zero()
 
-spec fn total(first: Int, links: [Link]) -> Int {
-  last = links.last() else return first
-  exact(total(first, links[..links.size - 1]), last.sign, last.number)
+// Returns none unless the last step comes to zero, and nothing before it does.
+pub fn Exercise.of(term: Term) -> Exercise? {
+  :step(left, _, right) = term else return none
+  if term.total() != 0 or left.has_zero() or right.has_zero() { return none }
+  Exercise { term }
 }
 
-pub type Exercise { pub readonly first: Int, pub readonly links: List<Link> }
-  // Its numbers and signs make zero, using each exactly once.
-  claim @links.size > 0 and total(@first, @links) == 0
-  // No number is a zero, or becomes one early, which would vanish and leave the rest behind.
-  claim every at, link in @links { link.number != 0 and total(@first, @links[..at]) != 0 }
-
-// Whether an exercise's last number is its running total, or that total's opposite.
+// Whether an exercise's last number is the total of the rest, or that total's opposite.
 pub type Ending = subtract_twin | add_opposite
 
-// Adds the last link, which cancels the rest. Returns none if there's a zero before that.
-pub fn Exercise.ending_in_zero(first: Int, links: [Link], ending: Ending) -> Exercise? {
-  var running = first
-  for at, link in links {
-    invariant running == total(first, links[..at])
-    invariant every done in 0..at { links[done].number != 0 and total(first, links[..done]) != 0 }
-
-    if running == 0 or link.number == 0 { return none }
-    running = match link.sign {
-      :plus => running + link.number
-      :minus => running - link.number
-      :times => running * link.number
-    }
-  }
-
-  if running == 0 { return none }
-  last = match ending {
-    :subtract_twin => Link { sign: :minus, number: running }
-    :add_opposite => Link { sign: :plus, number: -running }
-  }
-
-  Exercise { first, links: links + [last] }
+// Adds a last step, which cancels the rest. Returns none if there's a zero before that.
+pub fn Exercise.ending_in_zero(start: Term, ending: Ending) -> Exercise? {
+  Exercise.of(match ending {
+    :subtract_twin => :step(start, :minus, :number(start.total()))
+    :add_opposite => :step(start, :plus, :number(-start.total()))
+  })
 }
 
-pub fn Exercise.numbers(self) -> List<Int> { [@first] + @links.map(link => link.number) }
+pub fn Exercise.numbers(self) -> List<Int> { @term.numbers() }
 
-pub fn Exercise.signs(self) -> List<Sign> { @links.map(link => link.sign) }
+pub fn Exercise.signs(self) -> List<Sign> { @answer().map(sum => sum.sign) }
 
 // The mergers that solve it, in order.
-pub fn Exercise.answer(self) -> List<Sum> {
-  var sums = List<Sum>(), running = Integer.from_int(@first)
-  for link in @links {
-    sum = Sum.new(running, link.sign, Integer.from_int(link.number))
-    running = sum.answer
-    sums.push(sum)
-  }
-
-  sums
-}
+pub fn Exercise.answer(self) -> List<Sum> { @term.steps() }

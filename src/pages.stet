@@ -1,7 +1,8 @@
 // The ten pages of the homework. Each has its own shape of exercise, with numbers from the seed.
 import random { Rng }
 import ./arithmetic { Sign, Sum }
-import ./exercise { Ending, Exercise, Link }
+import ./exercise { Ending, Exercise }
+import ./term { Term }
 
 pub const count = 10
 
@@ -22,8 +23,9 @@ pub fn Page.signs(self) -> List<Sign> { @exercises.flat_map(each => each.signs()
 pub fn Page.answer(self) -> List<Sum> { @exercises.flat_map(each => each.answer()) }
 
 fn chain(first: Int, links: [(Sign, Int)], ending: Ending = :subtract_twin) -> Exercise {
-  Exercise.ending_in_zero(first, links.map(((sign, number)) => Link { sign, number }), ending)
-    else panic("no page's numbers reach zero early")
+  var start = Term.number(first)
+  for (sign, number) in links { start = :step(start, sign, :number(number)) }
+  Exercise.ending_in_zero(start, ending) else panic("no page's numbers reach zero early")
 }
 
 pub fn write(number: PageNumber, edit rng: Rng) -> Page {

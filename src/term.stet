@@ -1,0 +1,57 @@
+// A sum as a tree, such as 2 + 3 × 4. Each sign is a step, which is worked after both of its sides.
+import big { Integer }
+import ./arithmetic { Sign, Sum, exact }
+
+pub type Term = number(Int) | step(left: Term, sign: Sign, right: Term)
+
+// What it comes to, in unbounded arithmetic.
+pub spec fn Term.value(self) -> Int {
+  match self {
+    :number(number) => number
+    :step(left, sign, right) => exact(left.value(), sign, right.value())
+  }
+}
+
+pub spec fn Term.is_never_zero(self) -> Bool {
+  match self {
+    :number(number) => number != 0
+    :step(left, _, right) => @value() != 0 and left.is_never_zero() and right.is_never_zero()
+  }
+}
+
+pub fn Term.total(self) -> Int {
+  claim result == @value()
+
+  match self {
+    :number(number) => number
+    :step(left, :plus, right) => left.total() + right.total()
+    :step(left, :minus, right) => left.total() - right.total()
+    :step(left, :times, right) => left.total() * right.total()
+  }
+}
+
+// Whether any of its numbers is zero, or any of its steps comes to zero.
+pub fn Term.has_zero(self) -> Bool {
+  claim result == not @is_never_zero()
+
+  @total() == 0 or (self is :step(left, _, right) and (left.has_zero() or right.has_zero()))
+}
+
+// In the order that they're worked, which is left side first.
+pub fn Term.steps(self) -> List<Sum> {
+  :step(left, sign, right) = self else return []
+  last = Sum.new(Integer.from_int(left.total()), sign, Integer.from_int(right.total()))
+  left.steps() + right.steps() + [last]
+}
+
+// In the order that the steps use them, which is what settles a three-way touch in the kitchen.
+pub fn Term.numbers(self) -> List<Int> {
+  match self {
+    :number(number) => [number]
+    :step(left, _, right) => if left is :number(_) and right is not :number(_) {
+      right.numbers() + left.numbers()
+    } else {
+      left.numbers() + right.numbers()
+    }
+  }
+}
