@@ -65,10 +65,16 @@ pub fn Chase.new(page: Page, edit rng: Rng) -> Chase {
   rng.shuffle(edit spots)
 
   var pursuers = List<Pursuer>(), floor = List<Token>()
-  for at, number in page.numbers() {
-    tile = entrances.get(at) else panic("there's an entrance for each number")
-    pursuers.push(Pursuer.of(Integer.from_int(number), tile) else panic("no page has a zero"))
+  for value in page.numbers() {
+    number = Integer.from_int(value)
+    tile = entrances.first_where(entrance => {
+      pursuers.all(other => not other.body().touches(chasing.body(number, entrance)))
+    }) else panic("there's an entrance with room for each number")
+
+    pursuers.push(Pursuer.of(number, tile) else panic("no page has a zero"))
   }
+
+  spots.retain(spot => pursuers.all(each => not each.body().covers(spot)))
 
   // A sign that's already on a number's trail might be picked up before the dog could do anything.
   spots.sort_by(spot => pursuers.any(each => each.is_heading_over(spot, kitchen.mat)))

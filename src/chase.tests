@@ -1,5 +1,6 @@
 import ./model { Loose, Model, Spot }
 import ./pages { PageNumber }
+import ./written
 
 fn number_at(number: Int, x: kitchen.Coordinate, y: kitchen.Coordinate) -> Pursuer {
   Pursuer.of(Integer.from_int(number), Tile { x, y }) else panic("it isn't zero")
@@ -388,4 +389,38 @@ test "a crowded kitchen goes just as the model does" (seed: Int) {
   var rng = random.new(seed)
   chase = crowded_kitchen(edit rng)
   expect_to_match_model(chase, 400, edit rng)
+}
+
+// Lays out a page that was set at home, and checks that everything starts in the clear.
+fn expect_clear_start(page: Page, edit rng: Rng) {
+  chase = Chase.new(page, edit rng)
+  bodies = chase.pursuers.map(each => each.body())
+  for body in bodies {
+    expect bodies.count(other => other.touches(body)) == 1 and not body.covers(chase.dog.tile)
+    expect not chase.floor.any(token => body.covers(token.home))
+  }
+
+  // A sign only starts on a trail once the other signs have taken every better spot.
+  good_spots = kitchen.sign_spots.filter(spot => {
+    chase.pursuers.all(
+      each => not (each.body().covers(spot) or each.is_heading_over(spot, chase.dog.tile))
+    )
+  })
+
+  expect chase.floor.count(token => good_spots.has(token.home))
+    == min(good_spots.size, chase.floor.size)
+}
+
+test "the hugest numbers start apart, and on no sign and no dog" {
+  page = written.read_page(
+    each("-9999 x 99 + -9999 - 99", "9999 + 9998 + 9999 + 9998", "9999 - 1000 + 9999 - 100")
+  )
+  expect page.numbers().size == 5
+  var rng = random.new(0)
+  for _ in 0..2000 { expect_clear_start(page, edit rng) }
+}
+
+test "so do those of any page that's set at home" (seed: Int) {
+  var rng = random.new(seed)
+  expect_clear_start(written.any_page(edit rng), edit rng)
 }

@@ -61,7 +61,8 @@ pub fn Tile.is_floor(self) -> Bool { not Furniture.all.any(piece => piece.area.c
 // Where the dog starts.
 pub const mat = Tile { x: 9, y: 12 }
 
-// Where numbers start. They're far from the mat, and far enough apart for huge ones.
+// Where numbers start. They're far from the mat. Huge numbers can touch at the first four, but that
+// rules out at most two of those, which leaves six.
 pub const entrances: List<Tile> = [
   Tile { x: 0, y: 4 },
   Tile { x: 5, y: 0 },
