@@ -1,13 +1,14 @@
 // The whole homework: which page is out, and how the earlier ones went.
 import random
 import ./chase { Chase, Line }
+import ./homework { Homework }
 import ./kitchen { Direction }
-import ./pages { Page, PageNumber }
+import ./pages { Page }
 
 pub const stars_per_page = 3
 
 // A page that was cleared.
-pub data Marked { number: PageNumber, title: Text, working: List<Line>, was_bitten: Bool }
+pub data Marked { number: Int, title: Text, working: List<Line>, was_bitten: Bool }
 
 pub fn Marked.was_corrected(self) -> Bool { @working.any(line => line is not :merger(_)) }
 
@@ -31,7 +32,8 @@ pub type Phase =
 
 pub type Game {
   pub readonly seed: Int,
-  pub readonly number: PageNumber,
+  pub readonly homework: Homework,
+  pub readonly number: Int,
   pub readonly page: Page,
   pub readonly chase: Chase,
   pub readonly phase: Phase = :waiting,
@@ -58,15 +60,17 @@ pub type Game {
       and @chase.lives == old @chase.lives
   }
 
-// The same seed and page always give the same layout.
-pub fn Game.new(seed: Int, number: PageNumber) -> Game {
+// The same seed, page and homework always give the same layout.
+pub fn Game.new(seed: Int, number: Int, take homework: Homework = :ten_pages) -> Game {
+  require homework.has_page(number)
+
   var rng = random.stream(seed, number)
-  page = pages.write(number, edit rng)
-  Game { seed, number, page, chase: Chase.new(page, edit rng) }
+  page = homework.page(number, edit rng)
+  Game { seed, homework, number, page, chase: Chase.new(page, edit rng) }
 }
 
-fn Game.turn_to(edit self, number: PageNumber) {
-  self = Game { ..Game.new(@seed, number), marked: @marked }
+fn Game.turn_to(edit self, number: Int) {
+  self = Game { ..Game.new(@seed, number, @homework), marked: @marked }
 }
 
 pub fn Game.steer(edit self, direction: Direction) {
@@ -117,7 +121,11 @@ pub fn Game.go_on(edit self) {
   @stay()
   match @phase {
     :eaten => @turn_to(@number)
-    :cleared(_) => if @number < pages.count { @turn_to(@number + 1) } else { @phase = :finished }
+    :cleared(_) => if @homework.has_page(@number + 1) {
+      @turn_to(@number + 1)
+    } else {
+      @phase = :finished
+    }
     :waiting | :running | :paused | :finished => {}
   }
 }
@@ -159,6 +167,6 @@ pub fn Game.stars_for(self, number: Int) -> Size {
 
 pub fn Game.stars(self) -> Int {
   var total = 0
-  for number in 1..=pages.count { total += @stars_for(number) }
+  for number in 1..=@homework.page_count() { total += @stars_for(number) }
   total
 }

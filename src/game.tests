@@ -1,4 +1,6 @@
+import ./pages
 import ./player
+import ./written
 
 fn Game.wait(edit self, ticks: Int) {
   for _ in 0..ticks { @tick() }
@@ -130,4 +132,30 @@ test "finished homework stays finished" {
   game.steer(:left)
   game.go_on()
   expect game.phase is :finished and game == finished
+}
+
+pub fn set_at_home(lines: [Str], seed: Int = 5, number: Int = 1) -> Game {
+  Game.new(seed, number, :set_at_home(lines.map(line => written.read_page(line))))
+}
+
+test "pages that were set at home are played in order, and the last one finishes the homework" {
+  lines: List<Str> = ["7 x 8", "2 + 3 * 4", "3+4-7"]
+  var game = set_at_home(lines)
+  for at, line in lines {
+    expect game.page.tip == line and game.chase == set_at_home(lines, number: at + 1).chase
+    game.clear_page()
+    game.go_on()
+  }
+
+  expect game.phase is :finished and game.stars() == 9
+}
+
+test "a page that was set at home starts again as it was, and another seed moves it about" {
+  start = set_at_home(["7 x 8", "2 + 3 * 4"], number: 2)
+  var game = copy start
+  game.steer(:left)
+  game.wait(50)
+  game.restart_page()
+  expect game == start
+  expect set_at_home(["7 x 8", "2 + 3 * 4"], seed: 6, number: 2).chase != start.chase
 }

@@ -3,7 +3,6 @@ import extra/tui { Frame, Run, Style }
 import ./chase { Line }
 import ./chasing { Rule }
 import ./game { Game, Phase }
-import ./pages
 import ./scene
 
 pub const columns = 80
@@ -59,7 +58,7 @@ table banner(phase: Phase) -> Str? {
 
 fn draw_header(edit frame: Frame, game: Game) {
   frame.put(0, 0, "The Homework Is Hungry", Style { bold: true })
-  frame.append("   Page {game.number} of {pages.count}: {game.page.title}", Style {})
+  frame.append("   Page {game.number} of {game.homework.page_count()}: {game.page.title}", Style {})
   frame.put(margin_left + 1, 0, "♥ ".repeat(game.chase.lives), Style { color: :red })
   frame.append("· ".repeat(chase.max_lives - game.chase.lives), faint)
   frame.append("  ★ {game.stars()}", Style { color: :yellow })

@@ -1,7 +1,6 @@
 // The exercise book: a cleared page's working, and the report at the end.
 import extra/tui { Frame, Style }
 import ./game { Game, Marked, stars_per_page }
-import ./pages
 
 // `remarks` are the teacher's, in red.
 pub data Sheet { title: Text, lines: List<Text>, remarks: List<Text> }
@@ -22,8 +21,9 @@ table remark(was_corrected: Bool, was_bitten: Bool) -> Str {
 }
 
 pub fn report(finished: Game) -> Sheet {
+  page_count = finished.homework.page_count()
   var lines = List<Text>()
-  for number in 1..=pages.count {
+  for number in 1..=page_count {
     lines.push("Page {"{number}".pad_start(2)}  {star_marks(finished.stars_for(number))}")
   }
 
@@ -31,7 +31,7 @@ pub fn report(finished: Game) -> Sheet {
     title: "School report",
     lines,
     remarks: [
-      "{finished.stars()} of {pages.count * stars_per_page} stars.",
+      "{finished.stars()} of {page_count * stars_per_page} stars.",
       "The dog ate the homework.",
     ],
   }
@@ -46,6 +46,10 @@ pub fn Sheet.text(self) -> Text {
 const columns = 60
 const rows = 22
 const margin = 6
+
+// Only a long report needs a second column, since no working has this many lines.
+const lines_per_column = 15
+const column_width = 24
 
 const paper = Style { color: :numbered(18), background: :numbered(230) }
 const red_ink = Style { ..paper, color: :numbered(160) }
@@ -62,7 +66,11 @@ pub fn Sheet.draw(self) -> Frame {
 
   // A short working is double-spaced, as it should be.
   spacing = if @lines.size <= 7 { 2 } else { 1 }
-  for at, line in @lines { frame.put(margin, 3 + at * spacing, line, paper) }
+  for at, line in @lines {
+    left = margin + at / lines_per_column * column_width
+    frame.put(left, 3 + at % lines_per_column * spacing, line, paper)
+  }
+
   for at, line in @remarks {
     frame.put(margin, rows - 1 - @remarks.size + at, line, Style { ..red_ink, bold: true })
   }

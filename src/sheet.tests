@@ -56,3 +56,12 @@ test "the report gives each page its own stars" {
   drawn = sheet.draw().text()
   expect (sheet.lines + sheet.remarks).all(line => drawn.contains(line))
 }
+
+test "the report shows every page that was set at home" {
+  count = each(1..=30)
+  sheet = report(game.set_at_home(List.filled(count, "4 - 4")))
+  expect sheet.lines.size == count and sheet.remarks[0] == "0 of {3 * count} stars."
+
+  drawn = sheet.draw().text()
+  expect (sheet.lines + sheet.remarks).all(line => drawn.contains(line))
+}

@@ -271,3 +271,10 @@ test "a window that's too small hides the question until it's enlarged" {
   screen.session.resize((80, 24))
   expect screen.text() == asking and not screen.session.has_quit()
 }
+
+test "a page that was set at home shows its sum in place of a tip" {
+  var screen = Screen { game: game.set_at_home(["7 x 8 =", "2 + 3 * 4 = 14", "3+4-7"]) }
+  lines = screen.text().lines().map(row => "{row}")
+  expect lines[0].contains("Page 1 of 3: Set at home") and lines[22] == "7 x 8"
+  expect screen.after("?").lines()[22] == "Answer: 7 × 8 = 56,  56 − 56 = 0"
+}
