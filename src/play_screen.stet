@@ -1,5 +1,6 @@
 // The screen during a chase: the kitchen, with the rules and the working beside it.
 import extra/tui { Frame, Run, Style }
+import ./arithmetic { Sum }
 import ./chase { Line }
 import ./chasing { Rule }
 import ./game { Game, Phase }
@@ -29,23 +30,32 @@ pub fn draw(game: Game) -> Frame {
   draw_rules(edit frame)
   draw_working(edit frame, game.chase.working)
   if game.shows_answer {
-    frame.put(
-      0,
-      rows - 2,
-      "Answer: {game.page.answer().map(sum => sum.text()).join(",  ")}",
-      Style { color: :cyan },
-    )
+    draw_answer(edit frame, game.page.answer())
   } else {
     frame.put(0, rows - 2, game.page.tip, Style {})
+    draw_keys(edit frame)
   }
 
-  frame.put(
-    0,
-    rows - 1,
-    "arrows or WASD move · space pause · ? answer · r restart page · q quit",
-    faint,
-  )
   frame
+}
+
+fn draw_keys(edit frame: Frame) {
+  keys = "arrows or WASD move · space pause · ? answer · r restart page · q quit"
+  frame.put(0, rows - 1, keys, faint)
+}
+
+// The sums that don't fit in the tip's row take the row of keys. Any two fit in a row.
+fn draw_answer(edit frame: Frame, answer: [Sum]) {
+  (label, ink) = ("Answer: ", Style { color: :cyan })
+  var upper = answer.map(sum => sum.text()), lower = List<Text>()
+  while label.size + upper.join(",  ").char_count() > columns {
+    lower.insert(0, upper.pop() else panic("the label fits by itself"))
+  }
+
+  frame.put(0, rows - 2, label + upper.join(",  "), ink)
+  if lower.is_empty() { return draw_keys(edit frame) }
+  frame.append(",", ink)
+  frame.put(label.size, rows - 1, lower.join(",  "), ink)
 }
 
 table banner(phase: Phase) -> Str? {

@@ -1,7 +1,7 @@
 import big { Integer }
 import random
 import extra/tui { Color }
-import ./arithmetic { Sign, Sum }
+import ./arithmetic { Sign }
 import ./chase { Chase }
 import ./kitchen { Direction, Tile }
 import ./pages { PageNumber }

@@ -1,5 +1,7 @@
 // A Session runs the view with no terminal.
+import random
 import ./kitchen { Tile }
+import ./written
 
 type Screen { game: Game = Game.new(1, 1), session: ui.Session = ui.Session.new((80, 24)) }
 
@@ -277,4 +279,35 @@ test "a page that was set at home shows its sum in place of a tip" {
   lines = screen.text().lines().map(row => "{row}")
   expect lines[0].contains("Page 1 of 3: Set at home") and lines[22] == "7 x 8"
   expect screen.after("?").lines()[22] == "Answer: 7 × 8 = 56,  56 − 56 = 0"
+}
+
+test "a long answer takes the row of keys too, until the question needs it" {
+  var screen = Screen { game: game.set_at_home(["-9999 x 99 + -9999 - 99"]) }
+  before = screen.text()
+  answer = screen.after("?")
+  expect answer.lines()[..22] == before.lines()[..22]
+  expect answer.lines()[22..].join("\n") == """
+    Answer: -9999 × 99 = -989901,  -989901 + (-9999) = -999900,
+            -999900 − 99 = -999999,  -999999 − (-999999) = 0
+    """
+
+  asking = screen.after("q")
+  expect asking.lines()[23].trim() == question and above_keys(asking) == above_keys(answer)
+  expect screen.after("n") == answer and screen.after("?") == before
+}
+
+test "any page's sum and whole answer fit, and hide none of the kitchen" (seed: Int) {
+  var rng = random.new(seed)
+  page = written.any_page(edit rng)
+  var screen = Screen { game: Game.new(seed, 1, :set_at_home([page])) }
+  before = screen.text()
+  answer = screen.after("?")
+  expect before.lines()[22] == page.tip and answer.lines()[..22] == before.lines()[..22]
+
+  whole = "Answer: {page.answer().map(sum => sum.text()).join(",  ")}"
+  if whole.char_count() <= 80 {
+    expect answer.lines()[22] == whole and answer.lines()[23] == before.lines()[23]
+  } else {
+    expect "{answer.lines()[22].trim_suffix(",")},  {answer.lines()[23].trim()}" == whole
+  }
 }
