@@ -43,7 +43,7 @@ pub fn Sheet.text(self) -> Text {
   @title + "\n" + (@lines + @remarks).map(line => "  {line}\n").join("")
 }
 
-const columns = 60
+const usual_columns = 60
 const rows = 22
 const margin = 6
 
@@ -55,6 +55,9 @@ const paper = Style { color: :numbered(18), background: :numbered(230) }
 const red_ink = Style { ..paper, color: :numbered(160) }
 
 pub fn Sheet.draw(self) -> Frame {
+  // Wrong sums can make a line too long for the usual paper.
+  longest = @lines.map(line => line.char_count()).max() else 0
+  columns = max(usual_columns, margin + longest + 1)
   var frame = Frame.new((columns, rows))
   for row in 0..rows {
     frame.put(0, row, " ".repeat(columns), paper)
