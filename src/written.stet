@@ -10,14 +10,13 @@ const max_numbers = 4
 const max_number = 9999
 const max_step = 999_999
 
-pub const spaces = ascii_set(" \t")
 const digits = ascii_set("0123456789")
 
 // What's wrong with a line, in plain words.
 pub data Mistake { message: Text }
 
 pub fn read_page(line: Str) -> Page {
-  trimmed = line.trim_chars(spaces).replace("\t", " ")
+  trimmed = line.trim().replace("\t", " ")
   check_characters(trimmed)
   (written, stated_total) = trimmed.cut('=')
   sum = read_whole_sum(written)
