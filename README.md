@@ -7,6 +7,7 @@ There are ten pages. Each one that you clear shows its working, which is printed
     stet build
     tmp/main
     tmp/main --seed 84 --page 9    # the same homework every time, from page 9
+    tmp/main --sums tonight.txt    # your own sums, in place of the ten pages
 
 It needs a UTF-8 terminal of at least 80 by 24.
 
@@ -27,6 +28,33 @@ quit: `y` quits, `n` stays, and a move carries on. Ctrl-C quits at once.
 - **A wrong sum isn't the end.** When nothing can merge, the homework sends in a correction.
 - **You have three lives a page.** A page earns a star for being cleared, one for no corrections and
   one for no bites.
+
+## Your own homework
+
+`--sums FILE` plays the sums in a UTF-8 text file. tonight.txt is one to try:
+
+    # Tuesday
+    7 x 8 =
+
+    2 + 3 * 4 = 14
+    3+4-7
+
+Each line is a page, and there are 1 to 30. Blank lines and lines that start with `#` are skipped.
+Spaces are optional, and a page's line has at most 60 characters.
+
+- A sum has two to four whole numbers from -9999 to 9999, and none of them is 0.
+- The signs are `+`, `-` or `−`, and `x`, `*` or `×`. A minus where a number is due makes that number
+  negative. It can't stand there before a bracket.
+- Brackets go first, then ×, and the rest goes left to right. No step may come to more than 999999
+  either side of zero, and only the last may come to 0.
+- A sum may end in `=`, or in `=` and its total, which must be right.
+
+The page has the sum's numbers and signs. Unless the total is 0, it also has a twin of the total and one
+more −, so `7 x 8` is cleared by 7 × 8 = 56 and 56 − 56 = 0. Any other way of clearing it counts too.
+`--page` and the school report go by the file's pages.
+
+A bad file is refused before the game starts, with status 2 and a line for each mistake, such as
+`bad.txt:2: the total is 56, not 54`. The game never writes the file, and reads no other.
 
 ## What's proved
 

@@ -4,20 +4,35 @@
 import cli
 import io
 import screen_io { ScreenIo }
+import system
 import terminal
 import extra/term_ui as ui
 import ./game { Game }
-import ./pages { PageNumber }
+import ./homework { Homework }
 import ./sheet
+import ./sums_file
 import ./view
 
 // The Homework Is Hungry: lure numbers into one another until they cancel to zero.
+//
+// A file for --sums has 1 to 30 sums, one to a line. Each has two to four whole
+// numbers from -9999 to 9999, but not 0, with +, -, x and brackets. It may end
+// in = or in = and its total. Blank lines and lines that start with # are
+// skipped. To try it, save these three lines as tonight.txt, and then play them
+// with --sums tonight.txt:
+//
+// 7 x 8 =
+// 2 + 3 * 4 = 14
+// 3+4-7
+//
+// The options are:
 data Options {
-  seed: Int?,            // get the same homework as another game with this seed
-  page: PageNumber = 1,  // start at this page
+  seed: Int?,       // get the same homework as another game with this seed
+  page: Int = 1,    // start at this page, of the ten or of the file's
+  sums: cli.File?,  // play the sums in this file, in place of the ten pages
 }
 
-Options is cli.Cli
+Options is cli.Cli { sums as "--sums FILE" }
 
 // How long the program has to finish after a signal such as SIGTERM.
 const time_to_stop = 5s
@@ -38,21 +53,36 @@ fn run_on_screen(edit game: Game) -> ui.Ending {
 }
 
 // The game's screen is gone once it ends, so the working is left in the terminal to keep.
-fn print_working(game: Game) {
+fn print_working(game: Game, sums: cli.File?) {
   if game.marked.is_empty() { return }
   for page in game.marked { Console.print(sheet.working(page).text()) }
   if game.phase is :finished { Console.print(sheet.report(game).text()) }
-  Console.print("To get the same homework again, use --seed {game.seed}")
+  sums_option = if sums is some(file) { "--sums {file.text()} " } else { "" }
+  Console.print("To get the same homework again, use {sums_option}--seed {game.seed}")
+}
+
+fn choose_homework(sums: cli.File?) -> Homework {
+  file = sums else return :ten_pages
+  :set_at_home(sums_file.read_pages(file.path(), file.text()))
 }
 
 fn main() -> u8 {
   options = cli.read<Options>("homework") catch e { return cli.report(e) }
-  var game = Game.new(options.seed else Random.below(100_000), options.page)
+  homework = choose_homework(options.sums) catch refusal {
+    for complaint in refusal.complaints { Log.line(system.unquoted_line(complaint)) }
+    return 2
+  }
+
+  if not homework.has_page(options.page) {
+    return cli.report(cli.invalid("homework", "--page must be 1 to {homework.page_count()}"))
+  }
+
+  var game = Game.new(options.seed else Random.below(100_000), options.page, homework)
   ending = run_on_screen(edit game) catch e {
     return io.report(1, "homework: can't use the terminal: {e}")
   }
 
-  print_working(game)
+  print_working(game, options.sums)
   match ending {
     :quit => 0
     :interrupted => 130  // as a shell reports Ctrl-C

@@ -1,11 +1,12 @@
 // These tests run the real main on a fake terminal. Time is simulated, so waiting takes no time.
 import sockets { FakeSignals }
-import system { FakeEnv, FakeLog, FakeStdin, FakeStdout }
+import system { FakeDisk, FakeEnv, FakeLog, FakeStdin, FakeStdout }
 import unix { FakeTerminal }
 import ./kitchen { Direction }
 import ./player
 
 with Env = FakeEnv.new(),
+  Fs, Disk, FileInfo, FileControl = FakeDisk.new(),
   Log = FakeLog.new(),
   Signals = FakeSignals.new(),
   Stdin = FakeStdin { input: [], stays_open: true },
@@ -157,6 +158,89 @@ test "the working is printed after y, and after Ctrl-C at the question" {
       ★★★  Full marks. Good dog!
 
     To get the same homework again, use --seed 84
+
+    """
+}
+
+const tonight = "# Tuesday\n7 x 8 =\n\n2 + 3 * 4 = 14\n3+4-7\n"
+
+test "--sums plays the file's pages in place of the ten, and leaves the file alone" {
+  run_as_written()  // If a key were lost, the program would rightly keep running.
+  contents = tonight.replace("\n", each("\n", "\r\n"))
+  Fs.files["tonight.txt"] = contents.bytes
+  (page, tip) = each((1, "7 x 8"), (2, "2 + 3 * 4"), (3, "3+4-7"))
+  Env.arguments = ["--sums", "tonight.txt", "--seed", "5", "--page", "{page}"]
+  Stdin.after(1s, "qy")
+  expect main() == 0
+
+  // The tip's row is blank to begin with, so the cursor just skips over a space.
+  var screens = screens_and_printed().0
+  for column in 2..=80 { screens = screens.replace("\x1b[23;{column}H", " ") }
+  expect screens.contains("Page {page} of 3: Set at home") and screens.contains(tip)
+  expect Fs.files.size == 1 and Fs.files["tonight.txt"] == contents.bytes
+}
+
+test "--page goes by the file's number of pages" {
+  Fs.files["tonight.txt"] = tonight.bytes
+  Env.arguments = ["--sums", "tonight.txt", "--page", each("0", "4")]
+  expect main() == 2 and Stdout.out.is_empty()
+  expect Log.lines == ["homework: --page must be 1 to 3 (see --help)"]
+}
+
+test "a bad file is refused with a line for each bad line, even with no terminal" {
+  run_as_written()  // If the disk failed, that would rightly be the complaint.
+  Terminal.attached = each(true, false)
+  Fs.files["bad.txt"] = """
+    # Oops
+    7 x 8 = 54
+    999 x 1001
+    5 - 5 + 3
+    12 / 4
+    6 x 0
+    1+2+3+4+5
+    1000 x 1000 - 1
+    (2 + 3
+    -(2 + 3)
+    7
+    10000 - 1
+    """.bytes
+  Env.arguments = ["--sums", "bad.txt"]
+  expect main() == 2 and Stdout.out.is_empty()
+  expect Log.lines.size == 10 and Log.lines[0] == "bad.txt:2: the total is 56, not 54"
+  for at, line in Log.lines[1..] { expect line.starts_with("bad.txt:{at + 4}: ") }
+}
+
+test "a file that's missing, or has no pages or too many, gets one line" {
+  Fs.files["comments.txt"] = "# Monday\n# Tuesday\n".bytes
+  Fs.files["long.txt"] = "1 + 1\n".repeat(31).bytes
+  name = each("missing.txt", "comments.txt", "long.txt")
+  Env.arguments = ["--sums", name]
+  expect main() == 2 and Stdout.out.is_empty()
+  expect Log.lines.size == 1 and Log.lines[0].starts_with("{name}: ")
+}
+
+test "the last of 30 pages leads to a report of all 30, and the file is named at the end" {
+  run_as_written()  // The keys only work if each comes on time.
+  Fs.files["my sums.txt"] = "4 - 4\n".repeat(30).bytes
+  Env.arguments = ["--sums", "./my sums.txt", "--page", "30", "--seed", "5"]
+  time = play_perfectly(game.set_at_home(List.filled(30, "4 - 4"), seed: 5, number: 30), 1020ms)
+  Stdin.after(time + 5s, "\r")
+  Stdin.after(time + 6s, "q")
+  expect main() == 0
+
+  (screens, printed) = screens_and_printed()
+  unplayed = List.filled_by(29, at => "  Page {"{at + 1}".pad_start(2)}  ☆☆☆\n").join("")
+  expect screens.contains("3 of 90 stars.") and printed == """
+    Page 30: Set at home
+      4 − 4 = 0
+      ★★★  Full marks. Good dog!
+
+    School report
+    {unplayed}  Page 30  ★★★
+      3 of 90 stars.
+      The dog ate the homework.
+
+    To get the same homework again, use --sums ./my sums.txt --seed 5
 
     """
 }
