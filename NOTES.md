@@ -1,7 +1,11 @@
 # Notes
 
 ## Open questions
-None.
+- Rule 12 is taken to be about the arithmetic, as rule 3 is. Should the dog also be able to bring about
+  that very answer in every layout? The search in src/player.tests finds keys for most seeds of ordinary
+  sums, but only for one of the seeds 0 to 5 of `-9999 x 99 + -9999 - 99`, and of `1+1+1+1`. It isn't
+  exhaustive, so the others may be possible. Scattering follows today's rules, as the ticket says, and
+  any way of clearing a page counts.
 
 ## Rules that must always hold
 1. Every sum is exactly right, however large its numbers are.

@@ -65,6 +65,11 @@ A bad file is refused before the game starts, with status 2 and a line for each 
 - **Pages.** Every exercise's numbers and signs make zero, and none is zero before the end. A chase
   starts with just the numbers and signs that its page lists. That the list is the page's exercises
   and decoys, and where they're scattered, are only tested.
+- **Your own pages.** For every line that's accepted, the page's answer uses each of its numbers and
+  signs exactly once, uses no zero and no number before it's there, and leaves nothing but a zero.
+  That's on paper: that the dog can lure them together in that order isn't proved. Reading a line always
+  ends. That the answer is the sum you wrote, which lines are refused, and reading the file are only
+  tested.
 - **Chasing.** In each tick, a number that was already there either keeps still or takes the first
   step of its trail to the dog's tile, by the rule for its value. Its turns come exactly at its pace,
   not counting the time that it's dazed. On its turn it does step, unless it has no sign and another
@@ -75,10 +80,11 @@ A bad file is refused before the game starts, with status 2 and a line for each 
   back to, are only tested.
 - **Size.** A number that's farther from zero is never quicker, and never smaller. The paces
   themselves are only tested.
-- **Room.** No tick leaves one number on top of another. A merger puts its answer on the nearest tile
-  to its first number that has room, counting across plus up or down. It has room wherever it covers
-  no number that has no sign. That numbers start apart, that there's always room for an answer, and
-  which of two equally near tiles it takes, are only tested.
+- **Room.** No number starts on top of another, on a sign or on the dog. Each place is checked for the
+  first two as it's chosen, and that one is always left is only tested. No tick leaves one number on
+  top of another. A merger puts its answer on the nearest tile to its first number that has room,
+  counting across plus up or down. It has room wherever it covers no number that has no sign. That
+  there's always room for an answer, and which of two equally near tiles it takes, are only tested.
 - **The working.** No number or sign appears, changes or vanishes without a line that says so. Each
   line only uses what the lines above it had left, and no line is ever changed.
 - **Corrections.** After every tick, either the page is cleared or there are two numbers and a sign.
@@ -113,6 +119,11 @@ checked at run time, and the proofs cover the calls that return.
   show the steps that the numbers go on to take. The legend matches how each kind moves. A sum that's
   written in the kitchen is never cut short.
 - A search finds key presses, at five a second, that clear each of the ten pages with no bite and no
-  correction, for a few seeds.
+  correction, for a few seeds. It does so for tonight.txt's three sums too.
+- Made-up sums, written with school's brackets, are read back with the same steps and total, or refused
+  if they break a limit. No made-up line causes a panic.
+- The whole answer of a page that's set at home fits in 80 by 24. So does a report of up to 30 pages,
+  and the widest working that four pages of huge numbers can lead to.
 - The keys, the margin, the report, where the question about quitting shows, and that every clearing's
   working is printed at the end. test/run.py clears a page in the built program, and quits.
+  test/sums.py does so with `--sums`, and gives it a pipe, a device and a file of 200 MB.

@@ -60,12 +60,22 @@ pub fn Chase.new(page: Page, edit rng: Rng) -> Chase {
   claim result.floor.map(token => token.sign) == page.signs()
   claim every each in result.pursuers { each.carried is none }
 
+  // No number starts on top of another, on a sign or on the dog.
+  claim are_apart(result.pursuers)
+  claim every each in result.pursuers {
+    not each.body().covers(result.dog.tile)
+      and every token in result.floor { not each.body().covers(token.home) }
+  }
+
   var entrances = copy kitchen.entrances, spots = copy kitchen.sign_spots
   rng.shuffle(edit entrances)
   rng.shuffle(edit spots)
 
   var pursuers = List<Pursuer>(), floor = List<Token>()
   for value in page.numbers() {
+    invariant are_apart(pursuers)
+    invariant every each in pursuers { not each.body().covers(kitchen.mat) }
+
     number = Integer.from_int(value)
     tile = entrances.first_where(entrance => {
       pursuers.all(other => not other.body().touches(chasing.body(number, entrance)))
@@ -78,7 +88,13 @@ pub fn Chase.new(page: Page, edit rng: Rng) -> Chase {
 
   // A sign that's already on a number's trail might be picked up before the dog could do anything.
   spots.sort_by(spot => pursuers.any(each => each.is_heading_over(spot, kitchen.mat)))
+  prove every spot in spots {
+    every each in pursuers { not each.body().covers(spot) }
+  }
+
   for at, sign in page.signs() {
+    invariant every token in floor { spots.has(token.home) }
+
     floor.push(Token { sign, home: spots.get(at) else panic("there's a spot for each sign") })
   }
 

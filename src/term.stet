@@ -1,6 +1,7 @@
 // A sum as a tree, such as 2 + 3 × 4. Each sign is a step, which is worked after both of its sides.
 import big { Integer }
 import ./arithmetic { Sign, Sum, exact }
+import ./tally
 
 pub type Term = number(Int) | step(left: Term, sign: Sign, right: Term)
 
@@ -16,6 +17,19 @@ pub spec fn Term.is_never_zero(self) -> Bool {
   match self {
     :number(number) => number != 0
     :step(left, _, right) => @value() != 0 and left.is_never_zero() and right.is_never_zero()
+  }
+}
+
+pub spec fn Term.has_no_early_zero(self) -> Bool {
+  :step(left, _, right) = self else return true
+  left.is_never_zero() and right.is_never_zero()
+}
+
+pub spec fn Term.in_order_of_use(self) -> [Int] {
+  match self {
+    :number(number) => [number]
+    :step(:number(first), _, right) if right is not :number(_) => right.in_order_of_use() + [first]
+    :step(left, _, right) => left.in_order_of_use() + right.in_order_of_use()
   }
 }
 
@@ -39,13 +53,30 @@ pub fn Term.has_zero(self) -> Bool {
 
 // In the order that they're worked, which is left side first.
 pub fn Term.steps(self) -> List<Sum> {
+  claim tally.can_be_worked(@in_order_of_use(), result)
+  claim tally.leaves_only(@value(), @in_order_of_use(), result)
+  claim if @has_no_early_zero() {
+    every sum in result { tally.uses(sum, 0) == 0 }
+  }
+
   :step(left, sign, right) = self else return []
   last = Sum.new(Integer.from_int(left.total()), sign, Integer.from_int(right.total()))
-  left.steps() + right.steps() + [last]
+  (left_steps, right_steps) = (left.steps(), right.steps())
+  proof tally.sides_join(
+    left.in_order_of_use(),
+    left_steps,
+    right.in_order_of_use(),
+    right_steps,
+    last,
+    @in_order_of_use(),
+  )
+  left_steps + right_steps + [last]
 }
 
 // In the order that the steps use them, which is what settles a three-way touch in the kitchen.
 pub fn Term.numbers(self) -> List<Int> {
+  claim result == @in_order_of_use()
+
   match self {
     :number(number) => [number]
     :step(left, _, right) => if left is :number(_) and right is not :number(_) {

@@ -3,6 +3,7 @@ import scan { Scanner }
 import ./arithmetic { Sign }
 import ./exercise { Exercise }
 import ./pages { Page }
+import ./tally
 import ./term { Term }
 
 pub const max_characters = 60
@@ -16,6 +17,13 @@ const digits = ascii_set("0123456789")
 pub data Mistake { message: Text }
 
 pub fn read_page(line: Str) -> Page {
+  claim terminates
+
+  // The answer that the player is shown uses up just what's put in the kitchen.
+  claim if succeeds {
+    tally.cancels(result.numbers(), result.signs(), result.answer())
+  }
+
   trimmed = line.trim().replace("\t", " ")
   check_characters(trimmed)
   (written, stated_total) = trimmed.cut('=')
@@ -62,6 +70,9 @@ fn read_whole_sum(written: Str) -> Term {
 }
 
 fn read_sum(edit input: Scanner) -> Term {
+  decreases (input.remaining(), 2)
+  claim input.remaining() <= (old input).remaining()
+
   var sum = read_product(edit input)
   while eat_plus_or_minus(edit input) is some(sign) {
     sum = :step(sum, sign, read_product(edit input))
@@ -71,6 +82,9 @@ fn read_sum(edit input: Scanner) -> Term {
 }
 
 fn read_product(edit input: Scanner) -> Term {
+  decreases (input.remaining(), 1)
+  claim input.remaining() <= (old input).remaining()
+
   var product = read_operand(edit input)
   while input.eat_token("x") or input.eat_token("*") or input.eat_token("×") {
     product = :step(product, :times, read_operand(edit input))
@@ -81,6 +95,9 @@ fn read_product(edit input: Scanner) -> Term {
 
 // Reads a number, or a sum in brackets.
 fn read_operand(edit input: Scanner) -> Term {
+  decreases (input.remaining(), 0)
+  claim input.remaining() <= (old input).remaining()
+
   if not input.eat_token("(") { return :number(read_number(edit input)) }
   inner = read_sum(edit input)
   if input.skip_to_token() is none { fail Mistake { message: "a bracket is never closed" } }
