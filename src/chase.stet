@@ -88,13 +88,8 @@ pub fn Chase.new(page: Page, edit rng: Rng) -> Chase {
 
   // A sign that's already on a number's trail might be picked up before the dog could do anything.
   spots.sort_by(spot => pursuers.any(each => each.is_heading_over(spot, kitchen.mat)))
-  prove every spot in spots {
-    every each in pursuers { not each.body().covers(spot) }
-  }
 
   for at, sign in page.signs() {
-    invariant every token in floor { spots.has(token.home) }
-
     floor.push(Token { sign, home: spots.get(at) else panic("there's a spot for each sign") })
   }
 

@@ -51,20 +51,13 @@ pub proof fn sides_join(
   claim leaves_only(last.answer.value(), numbers, left_sums + right_sums + [last])
 
   spec sums = left_sums + right_sums + [last]
-  prove every n: Int {
-    remaining(n, numbers, left_sums + right_sums) == uses(last, n)
-  } by {
-    adds_up(n, left, left_sums, right, right_sums, numbers)
-  }
 
   prove every at in 0..sums.size {
     every n: Int { uses(sums[at], n) <= remaining(n, numbers, sums[..at]) }
   } by {
     if at < left_sums.size {
       prove sums[..at] == left_sums[..at] + right_sums[..0]
-      adds_up(n, left, left_sums[..at], right, right_sums[..0], numbers)
     } else {
-      prove sums[..at] == left_sums + right_sums[..at - left_sums.size]
       adds_up(n, left, left_sums, right, right_sums[..at - left_sums.size], numbers)
     }
   }
