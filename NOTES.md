@@ -1,11 +1,10 @@
 # Notes
 
 ## Open questions
-- Rule 12 is taken to be about the arithmetic, as rule 3 is. Should the dog also be able to bring about
-  that very answer in every layout? The search in src/player.tests finds keys for most seeds of ordinary
-  sums, but only for one of the seeds 0 to 5 of `-9999 x 99 + -9999 - 99`, and of `1+1+1+1`. It isn't
-  exhaustive, so the others may be possible. Scattering follows today's rules, as the ticket says, and
-  any way of clearing a page counts.
+- Should `--gentle` slow 10 to 79 too? Its ticket only names the one-digit numbers. But 200 ms more puts
+  a 6 at 680 ms and a 9 at 800 ms, while a 10 usually takes 640 ms, and that would break rule 4. So for
+  now, 10 to 79 take 800 ms with `--gentle`, which is the least that keeps both the rule and the whole
+  200 ms. The other way is to leave them alone and stop 6 to 9 at 640 ms, so that a 9 gains only 40 ms.
 
 ## Rules that must always hold
 1. Every sum is exactly right, however large its numbers are.
@@ -21,16 +20,24 @@
     line of working.
 11. An answer appears on the nearest tile to its first number that has room.
 12. Every page that `--sums` accepts can cancel to zero by the answer that `?` shows, which uses each of
-    its numbers and signs exactly once.
+    its numbers and signs exactly once. That's about the arithmetic: the dog needn't be able to bring
+    about that very answer in every layout.
 13. A sum means what it means at school, and no file makes the game crash or hang.
 14. My pages start with no number on top of another, on a sign or on the dog.
 15. The game never writes the file of sums, and reads no other.
+16. Without `--gentle`, nothing of it shows in how a game plays or what it prints.
+17. With `--gentle`, the same seed gives the same pages, laid out the same way.
 
 ## Other rules
 - A page waits for the dog's first move. No two numbers start touching. No sign starts under a number,
   or on a trail if there's a free spot that isn't.
 - The dog takes at most one step every 80 ms. A 1 takes one every 280 ms, a 9 every 600 ms, and the
   slowest, from 1,000 up, every 1,080 ms. Size and speed go by distance from zero.
+- With `--gentle`, a one-digit number takes 200 ms longer over every step, so a 1 takes 480 ms and a 9
+  800 ms. Every two-digit number takes 800 ms, as 80 to 99 always do. That goes for answers, twins and
+  carriers too, and lasts through restarts, lost pages and turned pages.
+- With `--gentle`, "Gentle" is in the middle of the kitchen's top wall, and the last printed line ends in
+  ` --gentle`.
 - Of two keys that come before the dog is ready, the later one counts.
 - A number with two digits is two tiles wide. From 100 it's five wide and three tall, from 1,000 seven
   wide, and from 10,000 nine, where it stops growing.
