@@ -4,7 +4,7 @@ import random { Rng }
 import ./accounts
 import ./arithmetic { Sign, Sum }
 import ./burst { Burst }
-import ./chasing
+import ./chasing { Pace }
 import ./dog { Dog }
 import ./kitchen { Direction, Tile }
 import ./movement
@@ -36,6 +36,7 @@ pub fn Line.text(self) -> Text {
 }
 
 pub type Chase {
+  pub readonly pace: Pace = :usual,
   pub readonly dog: Dog = Dog.new(),
   pub readonly pursuers: List<Pursuer>,
   // The signs that nobody is carrying.
@@ -52,7 +53,7 @@ pub type Chase {
   claim every pub method except [tick] { @pursuers == old @pursuers }
 
 // Scatters a page's numbers and signs around the kitchen.
-pub fn Chase.new(page: Page, edit rng: Rng) -> Chase {
+pub fn Chase.new(page: Page, edit rng: Rng, pace: Pace = :usual) -> Chase {
   claim result.lives == 3 and result.working.is_empty()
 
   // It has just the page's numbers and signs, and nobody starts with one.
@@ -81,7 +82,7 @@ pub fn Chase.new(page: Page, edit rng: Rng) -> Chase {
       pursuers.all(other => not other.body().touches(chasing.body(number, entrance)))
     }) else panic("there's an entrance with room for each number")
 
-    pursuers.push(Pursuer.of(number, tile) else panic("no page has a zero"))
+    pursuers.push(Pursuer.of(number, tile, pace) else panic("no page has a zero"))
   }
 
   spots.retain(spot => pursuers.all(each => not each.body().covers(spot)))
@@ -93,7 +94,7 @@ pub fn Chase.new(page: Page, edit rng: Rng) -> Chase {
     floor.push(Token { sign, home: spots.get(at) else panic("there's a spot for each sign") })
   }
 
-  Chase { pursuers, floor }
+  Chase { pace, pursuers, floor }
 }
 
 pub fn Chase.is_cleared(self) -> Bool { @pursuers.is_empty() }
@@ -159,7 +160,8 @@ pub fn Chase.tick(edit self) {
   claim if @lives < old @lives {
     any was in old @pursuers {
       was.daze <= 1 and any now in @pursuers {
-        movement.kept_its_rule(was, now, @dog.tile, stun: 45) and now.body().covers(@dog.tile)
+        movement.kept_its_rule(was, now, @dog.tile, @pace, stun: 45)
+          and now.body().covers(@dog.tile)
       }
     }
   } else {
@@ -216,7 +218,7 @@ fn Chase.move_numbers(edit self) {
     if movement.is_due(was) {
       movement.awaits_its_turn(was, @pursuers[at])
     } else {
-      movement.kept_its_rule(was, @pursuers[at], @dog.tile, stun: 0)
+      movement.kept_its_rule(was, @pursuers[at], @dog.tile, @pace, stun: 0)
     }
   }
 
@@ -251,9 +253,11 @@ fn Chase.take_turn(edit self, mover: Size) {
   claim if only_carriers_overlap(old @pursuers) { only_carriers_overlap(@pursuers) }
 
   var moved = copy @pursuers[mover]  // The step is only kept if nothing is in the way.
-  moved.step_toward(@dog.tile)
+  moved.step_toward(@dog.tile, @pace)
   has_sign = moved.carried is not none or moved.sign_underfoot(@floor) is not none
-  if not has_sign and is_blocked(@pursuers, mover, moved) { return @pursuers[mover].skip_turn() }
+  if not has_sign and is_blocked(@pursuers, mover, moved) {
+    return @pursuers[mover].skip_turn(@pace)
+  }
 
   moved.pick_up(edit @floor)
   @pursuers[mover] = moved
@@ -351,7 +355,9 @@ fn Chase.collide(edit self, a: Size, b: Size) {
   sum = arithmetic.merge(first.operand(), second.operand()) else panic("one of them carries a sign")
   if second.carried is some(unused) { @floor.push(unused) }
   tile = tile_for_answer(sum.answer, first.tile, @pursuers, @dog.tile)
-  if Pursuer.of(sum.answer, tile, daze_after_merger) is some(answer) { @pursuers.push(answer) }
+  if Pursuer.of(sum.answer, tile, @pace, daze_after_merger) is some(answer) {
+    @pursuers.push(answer)
+  }
 
   @bursts.push(Burst { cause: :merger(sum), tile })
   @working.push(:merger(sum))
@@ -416,7 +422,7 @@ fn Chase.correct(edit self) {
   if @is_cleared() { return }
   if @pursuers.size == 1 {
     lone = @pursuers[0]
-    twin = Pursuer.of(lone.number, entrance_for_twin(lone, @dog.tile), daze_on_arrival)
+    twin = Pursuer.of(lone.number, entrance_for_twin(lone, @dog.tile), @pace, daze_on_arrival)
       else panic("no pursuer is zero")
     @working.push(:extra_twin(twin.number))
     @pursuers.push(twin)

@@ -2,8 +2,13 @@ import ./model { Loose, Model, Spot }
 import ./pages { PageNumber }
 import ./written
 
-fn number_at(number: Int, x: kitchen.Coordinate, y: kitchen.Coordinate) -> Pursuer {
-  Pursuer.of(Integer.from_int(number), Tile { x, y }) else panic("it isn't zero")
+fn number_at(
+  number: Int,
+  x: kitchen.Coordinate,
+  y: kitchen.Coordinate,
+  pace: Pace = :usual,
+) -> Pursuer {
+  Pursuer.of(Integer.from_int(number), Tile { x, y }, pace) else panic("it isn't zero")
 }
 
 fn sign_at(sign: Sign, x: kitchen.Coordinate, y: kitchen.Coordinate) -> Token {
@@ -249,6 +254,43 @@ test "a twin comes in at the far side, and waits for 1.6 s before it sets off" {
   expect chase.pursuers[1].tile != entrance
 }
 
+// The times, in ms from now, of this number's next three steps.
+fn Chase.step_times(edit self, at: Size) -> List<Int> {
+  var times = List<Int>()
+  for ticks in 1..=200 {
+    was = copy @pursuers[at].tile
+    @tick()
+    if @pursuers[at].tile != was { times.push(40 * ticks) }
+    if times.size == 3 { break }
+  }
+
+  times
+}
+
+test "a gentle twin waits for 1.6 s too, and then steps at the gentle pace" {
+  var chase = Chase { pace: :gentle, pursuers: [number_at(2, 0, 18, :gentle)], floor: [] }
+  chase.tick()
+  expect chase.lines()[0] == "Correction: another 2" and chase.pursuers[1].daze * 40 == 1600
+  expect chase.step_times(1) == [1600 + 520, 1600 + 2 * 520, 1600 + 3 * 520]
+}
+
+test "a huge answer waits and steps as usual in a gentle chase" {
+  pace = each(Pace.all)
+  var chase = Chase {
+    pace,
+    pursuers: [
+      number_at(1000, 3, 1, pace),
+      number_at(100, 10, 1, pace),
+      number_at(999, 18, 18, pace),
+    ],
+    floor: [sign_at(:plus, 7, 1), sign_at(:minus, 0, 18)],
+  }
+
+  while chase.working.is_empty() { chase.tick() }
+  expect chase.numbers() == ["999", "1100"]
+  expect chase.step_times(1) == [800 + 1080, 800 + 2 * 1080, 800 + 3 * 1080]
+}
+
 // Runs about at random for a minute, and calls `check` with the chase before and after each tick.
 fn watch(number: PageNumber, seed: Int, check: fn(Chase, Chase)) {
   var rng = random.new(seed)
@@ -306,7 +348,7 @@ test "numbers keep to their trails and their speeds" (number: PageNumber, seed: 
       still_for[at] += 1
       if now.tile != was.tile {
         expect now.tile == was.rule().trail(was.tile, after.dog.tile)[0]
-        expect still_for[at] >= chasing.ticks_per_step(now.number)
+        expect still_for[at] >= chasing.ticks_per_step(now.number, after.pace)
         still_for[at] = 0
       }
     }
@@ -334,8 +376,10 @@ fn value(each: Pursuer) -> Int { each.number.to_int() else panic("it fits in an 
 // Runs about at random, with the model alongside, and compares the two after each tick.
 fn expect_to_match_model(take start: Chase, ticks: Int, edit rng: Rng) {
   var chase = start, key: Direction? = none
+  is_gentle = chase.pace is :gentle
   var plain = Model {
-    numbers: chase.pursuers.map(each => model.Number.new(value(each), spot(each.tile))),
+    is_gentle,
+    numbers: chase.pursuers.map(each => model.Number.new(value(each), spot(each.tile), is_gentle)),
     floor: chase.floor.map(token => loose(token)),
   }
 
@@ -362,19 +406,19 @@ fn expect_to_match_model(take start: Chase, ticks: Int, edit rng: Rng) {
 
 test "a page goes just as the model does" (number: PageNumber, seed: Int) {
   var rng = random.new(seed)
-  chase = Chase.new(pages.write(number, edit rng), edit rng)
+  chase = Chase.new(pages.write(number, edit rng), edit rng, each(Pace.all))
   expect_to_match_model(chase, 1000, edit rng)
 }
 
 fn any_tile(edit rng: Rng) -> Tile { Tile { x: rng.below(19), y: rng.below(19) } }
 
 // Real pages seldom reach a three-way touch, a tie between carriers or a pile of huge numbers.
-pub fn crowded_kitchen(edit rng: Rng) -> Chase {
+pub fn crowded_kitchen(edit rng: Rng, pace: Pace = :usual) -> Chase {
   values = [1, 2, 5, 5, 5, -5, -8, 9, 12, -37, 99, 100, -999, 1000, 12_345]
   var pursuers = List<Pursuer>(), floor = List<Token>()
   for _ in 0..8 {
     tile = any_tile(edit rng)
-    pursuers.push(number_at(values[rng.below(values.size)], tile.x, tile.y))
+    pursuers.push(number_at(values[rng.below(values.size)], tile.x, tile.y, pace))
   }
 
   // With only two times signs, every answer fits in the model's Ints.
@@ -382,12 +426,12 @@ pub fn crowded_kitchen(edit rng: Rng) -> Chase {
     floor.push(Token { sign, home: any_tile(edit rng) })
   }
 
-  Chase { pursuers, floor }
+  Chase { pace, pursuers, floor }
 }
 
 test "a crowded kitchen goes just as the model does" (seed: Int) {
   var rng = random.new(seed)
-  chase = crowded_kitchen(edit rng)
+  chase = crowded_kitchen(edit rng, each(Pace.all))
   expect_to_match_model(chase, 400, edit rng)
 }
 

@@ -91,18 +91,21 @@ fn bulk(number: Integer) -> Bulk {
   if number.to_int() is some(n) and -max_bulk <= n <= max_bulk { n.abs() } else { max_bulk }
 }
 
-pub fn ticks_per_step(number: Integer) -> Size {
+pub type Pace = usual | gentle
+
+pub fn ticks_per_step(number: Integer, pace: Pace) -> Size {
   match bulk(number) {
-    n if n < 10 => 6 + n
-    n if n < 100 => 16 + n / 20
+    n if n < 10 => if pace is :gentle { 11 + n } else { 6 + n }
+    // A gentle 9 takes 20 ticks, and nothing larger may be quicker than that.
+    n if n < 100 => if pace is :gentle { 20 } else { 16 + n / 20 }
     n if n < 1000 => 23
     else => 27
   }
 }
 
-pub proof fn larger_is_never_quicker(small: Integer, large: Integer) {
+pub proof fn larger_is_never_quicker(small: Integer, large: Integer, pace: Pace) {
   require small.value().abs() <= large.value().abs()
-  claim ticks_per_step(small) <= ticks_per_step(large)
+  claim ticks_per_step(small, pace) <= ticks_per_step(large, pace)
 }
 
 // A number's width and height, in tiles.

@@ -17,9 +17,23 @@ test "a trail is a shortest way to the dog" (rule: Rule, from: Tile, dog: Tile) 
 }
 
 test "speed depends on size, and not on which side of zero a number is" {
-  ticks = [1, -1, 9, 10, 99, -100, 1000].map(n => ticks_per_step(Integer.from_int(n)))
+  ticks = [1, -1, 9, 10, 99, -100, 1000].map(n => ticks_per_step(Integer.from_int(n), :usual))
   expect ticks == [7, 7, 15, 16, 20, 23, 27]
-  expect ticks_per_step(Integer.from_int(-7).pow(99)) == 27
+  expect ticks_per_step(Integer.from_int(-7).pow(99), each(Pace.all)) == 27
+}
+
+fn ms_per_step(numbers: [Int], pace: Pace) -> List<Int> {
+  numbers.map(n => 40 * ticks_per_step(Integer.from_int(n), pace))
+}
+
+test "a gentle one-digit number takes 200 ms longer, and a huge one no longer" {
+  expect ms_per_step([1, -1, 2, -3, 4, 9], :gentle) == [480, 480, 520, 560, 600, 800]
+  expect ms_per_step([1, -1, 2, -3, 4, 9], :usual) == [280, 280, 320, 360, 400, 600]
+  expect ms_per_step([100, 1000, 1100], each(Pace.all)) == [920, 1080, 1080]
+}
+
+test "a gentle two-digit number keeps pace with a 9" {
+  expect ms_per_step([10, -10, 56, 79, 80, 99], :gentle) == List.filled(6, 800)
 }
 
 test "large numbers are huge, and stay inside the walls" {

@@ -17,13 +17,21 @@ pub data Model {
   working: List<Text> = [],
   lives: Int = 3,
   now: Int = 0,
+  is_gentle: Bool,
 }
 
-pub fn Number.new(value: Int, spot: Spot, wakes_at: Int = 0) -> Number {
-  Number { value, spot, wakes_at, steps_at: wakes_at + pace(value) }
+pub fn Number.new(value: Int, spot: Spot, is_gentle: Bool, wakes_at: Int = 0) -> Number {
+  Number { value, spot, wakes_at, steps_at: wakes_at + pace(value, is_gentle) }
 }
 
-fn pace(value: Int) -> Int {
+// A gentle one-digit number takes 200 ms longer, and a larger one is still never quicker.
+fn pace(value: Int, is_gentle: Bool) -> Int {
+  if not is_gentle { return usual_pace(value) }
+  if value.abs() <= 9 { return usual_pace(value) + 200 }
+  max(usual_pace(value), usual_pace(9) + 200)
+}
+
+fn usual_pace(value: Int) -> Int {
   match value.abs() {
     0..=9 => 240 + 40 * value.abs()
     10..=19 => 640
@@ -90,7 +98,7 @@ pub fn Model.tick(edit self, dog: Spot) {
 }
 
 fn Model.step(edit self, at: Int, dog: Spot) {
-  @numbers[at].steps_at += pace(@numbers[at].value)
+  @numbers[at].steps_at += pace(@numbers[at].value, @is_gentle)
   was = copy @numbers[at]
   var moved = was.stepped(dog)
   if moved.sign is none
@@ -135,7 +143,8 @@ fn Model.merge(edit self, older: Int, newer: Int, dog: Spot) {
   @working.push("{first.value} {symbol} {right} = {answer}")
   if second.sign is some(unused) { @floor.push(unused) }
   if answer != 0 {
-    @numbers.push(Number.new(answer, @spot_for(answer, first.spot, dog), wakes_at: @now + 800))
+    spot = @spot_for(answer, first.spot, dog)
+    @numbers.push(Number.new(answer, spot, @is_gentle, wakes_at: @now + 800))
   }
 }
 
@@ -148,7 +157,7 @@ fn Model.spot_for(self, answer: Int, wanted: Spot, dog: Spot) -> Spot {
     clear = spots.filter(spot => {
       steps_between(spot, wanted) == reach
         and not @numbers.any(
-          other => other.sign is none and Number.new(answer, spot).is_within(0, other)
+          other => other.sign is none and Number.new(answer, spot, @is_gentle).is_within(0, other)
         )
     })
 
@@ -166,7 +175,7 @@ fn Model.correct(edit self, dog: Spot) {
   if @numbers.size == 1 {
     lone = copy @numbers[0]
     twins = entrances
-      .map(((x, y)) => Number.new(lone.value, Spot { x, y }, wakes_at: @now + 1600))
+      .map(((x, y)) => Number.new(lone.value, Spot { x, y }, @is_gentle, wakes_at: @now + 1600))
       .filter(twin => not twin.is_within(1, lone) and not twin.tiles().has(dog))
     farthest = twins.max_by(twin => steps_between(twin.spot, dog))
     @numbers.push(farthest else panic("one entrance is always clear"))

@@ -1,7 +1,7 @@
 // What it means for the numbers to follow their rules through one tick. Only claims use this.
 import ./accounts
 import ./chase { Chase }
-import ./chasing
+import ./chasing { Pace }
 import ./kitchen { Tile }
 import ./pursuer { Pursuer }
 
@@ -14,12 +14,12 @@ pub spec fn next_tile(was: Pursuer, dog: Tile) -> Tile {
 }
 
 // Whether `now` is `was`, one tick later. `stun` is the daze from that tick's bite, or else 0.
-pub spec fn kept_its_rule(was: Pursuer, now: Pursuer, dog: Tile, stun: Int) -> Bool {
+pub spec fn kept_its_rule(was: Pursuer, now: Pursuer, dog: Tile, pace: Pace, stun: Int) -> Bool {
   now.number == was.number
     and now.daze == max(was.daze - 1, stun)
     and if is_due(was) {
       // It steps, unless it has no sign and waits. Either way, its next turn is a full pace away.
-      now.rest == chasing.ticks_per_step(was.number)
+      now.rest == chasing.ticks_per_step(was.number, pace)
         and (now.tile == next_tile(was, dog) or (now.tile == was.tile and now.carried is none))
     } else {
       now.tile == was.tile and now.rest == if was.daze > 0 { was.rest } else { was.rest - 1 }
@@ -43,7 +43,7 @@ pub spec fn took_its_turn(was: Pursuer, now: Pursuer, chase: Chase) -> Bool {
 
   now.number == was.number
     and now.daze == was.daze
-    and now.rest == chasing.ticks_per_step(was.number)
+    and now.rest == chasing.ticks_per_step(was.number, chase.pace)
     and if must_wait {
       now.tile == was.tile and now.carried is none
     } else {
@@ -70,7 +70,7 @@ pub spec fn missed_its_step(was: Pursuer, now: Pursuer, dog: Tile) -> Bool {
 // Whether a line that was written since `before` brought it in, and it has yet to wake.
 pub spec fn has_just_arrived(now: Pursuer, before: Chase, after: Chase) -> Bool {
   now.daze >= 20
-    and now.rest == chasing.ticks_per_step(now.number)
+    and now.rest == chasing.ticks_per_step(now.number, before.pace)
     and any at in before.working.size..after.working.size {
       accounts.brought(after.working[at], :number(now.number.value())) > 0
     }
@@ -80,7 +80,7 @@ pub spec fn has_just_arrived(now: Pursuer, before: Chase, after: Chase) -> Bool 
 pub spec fn all_kept_their_rules(before: Chase, after: Chase, stun: Int) -> Bool {
   every now in after.pursuers {
     has_just_arrived(now, before, after)
-      or any was in before.pursuers { kept_its_rule(was, now, after.dog.tile, stun) }
+      or any was in before.pursuers { kept_its_rule(was, now, after.dog.tile, before.pace, stun) }
   }
 }
 
@@ -89,7 +89,7 @@ pub spec fn all_kept_their_rules(before: Chase, after: Chase, stun: Int) -> Bool
 pub spec fn none_dawdled(before: Chase, after: Chase, stun: Int) -> Bool {
   dog = after.dog.tile
   after.pursuers.size == before.pursuers.size and every at, was in before.pursuers {
-    kept_its_rule(was, after.pursuers[at], dog, stun)
+    kept_its_rule(was, after.pursuers[at], dog, before.pace, stun)
       and if missed_its_step(was, after.pursuers[at], dog) {
         (any other in before.pursuers { is_in_the_way(other, was, dog) })
           or any other in after.pursuers { is_in_the_way(other, was, dog) }
@@ -111,7 +111,7 @@ pub spec fn awaits_its_turn(was: Pursuer, now: Pursuer) -> Bool {
 pub spec fn all_kept_their_rules_so_far(before: Chase, after: Chase) -> Bool {
   every now in after.pursuers {
     has_just_arrived(now, before, after) or any was in before.pursuers {
-      awaits_its_turn(was, now) or kept_its_rule(was, now, after.dog.tile, stun: 0)
+      awaits_its_turn(was, now) or kept_its_rule(was, now, after.dog.tile, before.pace, stun: 0)
     }
   }
 }
@@ -121,7 +121,7 @@ pub spec fn none_dawdled_so_far(before: Chase, after: Chase) -> Bool {
   dog = after.dog.tile
   after.pursuers.size == before.pursuers.size and every at, was in before.pursuers {
     awaits_its_turn(was, after.pursuers[at])
-      or (kept_its_rule(was, after.pursuers[at], dog, stun: 0)
+      or (kept_its_rule(was, after.pursuers[at], dog, before.pace, stun: 0)
         and if missed_its_step(was, after.pursuers[at], dog) {
           (any other in before.pursuers { is_in_the_way(other, was, dog) })
             or any other in after.pursuers {

@@ -73,7 +73,7 @@ fn Picture.color_of(self, number: Integer) -> Color { @legend(number)[0].style.c
 fn walk(start: Pursuer, dog: Tile) -> List<Tile> {
   var walker = copy start, way: List<Tile> = [start.tile]
   while walker.tile != dog {
-    walker.step_toward(dog)
+    walker.step_toward(dog, :usual)
     way.push(walker.tile)
   }
 
@@ -82,7 +82,7 @@ fn walk(start: Pursuer, dog: Tile) -> List<Tile> {
 
 test "the legend says how each kind of number really goes" {
   number = Integer.from_int(each(7, 8, -7, -8))
-  start = Pursuer.of(number, Tile { x: 0, y: 0 }) else panic("it isn't zero")
+  start = Pursuer.of(number, Tile { x: 0, y: 0 }, :usual) else panic("it isn't zero")
   first = walk(start, Tile { x: 4, y: 2 })[1]
   way = match (Int(first.x), Int(first.y)) {
     (0, 1) => "short way first"

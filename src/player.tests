@@ -3,7 +3,7 @@
 import random
 import ./arithmetic { Sum }
 import ./chase { Chase }
-import ./chasing { distance }
+import ./chasing { Pace, distance }
 import ./kitchen { Direction }
 import ./pages { Page }
 
@@ -76,6 +76,6 @@ pub fn find_keys(start: Chase, page: Page) -> List<Direction?>? {
 test "every page can be played perfectly" {
   var rng = random.new(each(0..3))
   page = pages.write(each(1..=pages.count), edit rng)
-  start = Chase.new(page, edit rng)
+  start = Chase.new(page, edit rng, each(Pace.all))
   expect find_keys(start, page) is not none
 }

@@ -1,7 +1,7 @@
 // One number that's loose in the kitchen.
 import big { Integer }
 import ./arithmetic { Operand, Sign }
-import ./chasing { Rule }
+import ./chasing { Pace, Rule }
 import ./kitchen { Area, Tile }
 
 // A sign, and the tile that it lies on whenever nobody is carrying it.
@@ -26,12 +26,12 @@ pub type Pursuer {
   claim every method except [step_toward] { @tile == old @tile }
 
 // Returns none for zero.
-pub fn Pursuer.of(number: Integer, tile: Tile, daze: Size = 0) -> Pursuer? {
+pub fn Pursuer.of(number: Integer, tile: Tile, pace: Pace, daze: Size = 0) -> Pursuer? {
   claim (result is none) == (number.value() == 0)
   claim if result is some(pursuer) { pursuer.number == number }
 
   if number.is_zero() { return none }
-  Pursuer { number, tile, daze, rest: chasing.ticks_per_step(number) }
+  Pursuer { number, tile, daze, rest: chasing.ticks_per_step(number, pace) }
 }
 
 pub fn Pursuer.rule(self) -> Rule { chasing.rule_for(@number) }
@@ -60,13 +60,13 @@ pub fn Pursuer.stun(edit self, ticks: Size) { @daze = max(@daze, ticks) }
 
 pub fn Pursuer.can_bite(self, dog: Tile) -> Bool { @daze == 0 and @body().covers(dog) }
 
-pub fn Pursuer.skip_turn(edit self) { @rest = chasing.ticks_per_step(@number) }
+pub fn Pursuer.skip_turn(edit self, pace: Pace) { @rest = chasing.ticks_per_step(@number, pace) }
 
-pub fn Pursuer.step_toward(edit self, dog: Tile) {
+pub fn Pursuer.step_toward(edit self, dog: Tile, pace: Pace) {
   claim @tile == chasing.rule_for(@number).step(old @tile, dog)
 
   @tile = @rule().step(@tile, dog)
-  @rest = chasing.ticks_per_step(@number)
+  @rest = chasing.ticks_per_step(@number, pace)
 }
 
 // Returns which of the signs on the floor it would pick up where it's standing.

@@ -8,7 +8,7 @@ import ./pursuer { Token }
 // The rows of a kitchen that has only this number, on the tile (5, 4).
 fn picture(number: Integer, sign: Sign? = none) -> List<Text> {
   tile = Tile { x: 5, y: 4 }
-  var pursuer = Pursuer.of(number, tile) else panic("it isn't zero")
+  var pursuer = Pursuer.of(number, tile, :usual) else panic("it isn't zero")
   if sign is some(carried) {
     var floor: List<Token> = [Token { sign: carried, home: tile }]
     pursuer.pick_up(edit floor)
@@ -79,7 +79,7 @@ test "each huge digit looks like itself" {
 
 test "a huge number and its sign stay on the tiles that it fills" {
   number = Integer.from_int(each(1, -1)).mul(Integer.from_int(10).pow(each(2..30)))
-  var pursuer = Pursuer.of(number, Tile { x: 9, y: 9 }) else panic("it isn't zero")
+  var pursuer = Pursuer.of(number, Tile { x: 9, y: 9 }, :usual) else panic("it isn't zero")
   var floor: List<Token> = [Token { sign: :times, home: pursuer.tile }]
   pursuer.pick_up(edit floor)
 
