@@ -1,6 +1,7 @@
 // The whole homework: which page is out, and how the earlier ones went.
 import random
 import ./chase { Chase, Line }
+import ./chasing { Pace }
 import ./homework { Homework }
 import ./kitchen { Direction }
 import ./pages { Page }
@@ -60,17 +61,22 @@ pub type Game {
       and @chase.lives == old @chase.lives
   }
 
-// The same seed, page and homework always give the same layout.
-pub fn Game.new(seed: Int, number: Int, take homework: Homework = :ten_pages) -> Game {
+// The same seed, page and homework always give the same layout, at either pace.
+pub fn Game.new(
+  seed: Int,
+  number: Int,
+  take homework: Homework = :ten_pages,
+  pace: Pace = :usual,
+) -> Game {
   require homework.has_page(number)
 
   var rng = random.stream(seed, number)
   page = homework.page(number, edit rng)
-  Game { seed, homework, number, page, chase: Chase.new(page, edit rng) }
+  Game { seed, homework, number, page, chase: Chase.new(page, edit rng, pace) }
 }
 
 fn Game.turn_to(edit self, number: Int) {
-  self = Game { ..Game.new(@seed, number, @homework), marked: @marked }
+  self = Game { ..Game.new(@seed, number, @homework, @chase.pace), marked: @marked }
 }
 
 pub fn Game.steer(edit self, direction: Direction) {

@@ -1,4 +1,4 @@
-import ./pages
+import ./pages { PageNumber }
 import ./player
 import ./written
 
@@ -134,8 +134,8 @@ test "finished homework stays finished" {
   expect game.phase is :finished and game == finished
 }
 
-pub fn set_at_home(lines: [Str], seed: Int = 5, number: Int = 1) -> Game {
-  Game.new(seed, number, :set_at_home(lines.map(line => written.read_page(line))))
+pub fn set_at_home(lines: [Str], seed: Int = 5, number: Int = 1, pace: Pace = :usual) -> Game {
+  Game.new(seed, number, :set_at_home(lines.map(line => written.read_page(line))), pace)
 }
 
 test "pages that were set at home are played in order, and the last one finishes the homework" {
@@ -158,4 +158,55 @@ test "a page that was set at home starts again as it was, and another seed moves
   game.restart_page()
   expect game == start
   expect set_at_home(["7 x 8", "2 + 3 * 4"], seed: 6, number: 2).chase != start.chase
+}
+
+// Returns how many ms pass until `is_done`.
+fn Game.time_until(edit self, is_done: fn(Game) -> Bool) -> Int {
+  for ticks in 1..=1000 {
+    @tick()
+    if is_done(self) { return 40 * ticks }
+  }
+
+  panic("it never happened")
+}
+
+test "a gentle page takes longer to clear, earns the same stars, and takes as long again" {
+  (pace, ms) = each((Pace.gentle, 3600), (Pace.usual, 2400))
+  var game = Game.new(84, 1, pace: pace)
+  for _ in 0..2 {
+    game.steer(:up)
+    expect game.time_until(now => now.phase is not :running) == ms
+    expect game.phase is :cleared(page) and page.stars() == 3
+    expect game.chase.working.map(line => line.text()) == ["4 − 4 = 0"]
+    game.restart_page()
+  }
+}
+
+test "a gentle game is still gentle after a lost page" {
+  start = Game.new(1, 1, pace: :gentle)
+  var game = copy start
+  game.steer(:left)
+  _ = game.time_until(now => now.phase is :eaten)
+  game.go_on()
+  expect game == start
+}
+
+test "a gentle answer on the dog's tile still bites after 0.8 s" {
+  var game = set_at_home(["1-4"], seed: 4, pace: :gentle)
+  game.steer(:up)
+  expect game.time_until(now => not now.chase.working.is_empty()) == 5280
+  expect game.chase.working.map(line => line.text()) == ["1 − 4 = -3"]
+  expect game.chase.pursuers.last()?.tile == game.chase.dog.tile and game.chase.lives == 3
+  expect game.time_until(now => now.chase.lives < 3) == 800
+}
+
+test "the same seed gives the same page and layout at either pace" (number: PageNumber, seed: Int) {
+  var rng = random.new(seed)
+  homework =
+    each(Homework.ten_pages, Homework.set_at_home(List.filled(10, written.any_page(edit rng))))
+  (usual, gentle) = (Game.new(seed, number, homework), Game.new(seed, number, homework, :gentle))
+  expect gentle.page == usual.page
+  expect gentle.chase.dog == usual.chase.dog and gentle.chase.floor == usual.chase.floor
+  expect gentle.chase.pursuers.map(each => (each.number, each.tile))
+    == usual.chase.pursuers.map(each => (each.number, each.tile))
 }

@@ -2,7 +2,7 @@
 import extra/tui { Frame, Run, Style }
 import ./arithmetic { Sum }
 import ./chase { Line }
-import ./chasing { Rule }
+import ./chasing { Pace, Rule }
 import ./game { Game, Phase }
 import ./scene
 
@@ -18,7 +18,7 @@ const faint = Style { dim: true }
 pub fn draw(game: Game) -> Frame {
   var frame = Frame.new((columns, rows))
   draw_header(edit frame, game)
-  draw_walls(edit frame)
+  draw_walls(edit frame, game.chase.pace)
   frame.put_frame(1, 2, scene.draw(game.chase))
   if banner(game.phase) is some(text) {
     frame.put(1 + (scene.columns - text.char_count()) / 2, scene.rows + 2, text, Style {
@@ -74,10 +74,14 @@ fn draw_header(edit frame: Frame, game: Game) {
   frame.append("  ★ {game.stars()}", Style { color: :yellow })
 }
 
-fn draw_walls(edit frame: Frame) {
+fn draw_walls(edit frame: Frame, pace: Pace) {
   frame.put(0, 1, "╭{"─".repeat(scene.columns)}╮", faint)
   for y in 0..scene.rows { frame.put(0, 2 + y, "│{" ".repeat(scene.columns)}│", faint) }
   frame.put(0, scene.rows + 2, "╰{"─".repeat(scene.columns)}╯", faint)
+  if pace is :gentle {
+    label = "Gentle"
+    frame.put(1 + (scene.columns - label.size) / 2, 1, label, Style {})
+  }
 }
 
 fn draw_rules(edit frame: Frame) {

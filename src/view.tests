@@ -311,3 +311,28 @@ test "any page's sum and whole answer fit, and hide none of the kitchen" (seed: 
     expect "{answer.lines()[22].trim_suffix(",")},  {answer.lines()[23].trim()}" == whole
   }
 }
+
+const gentle_wall = "╭─────────────────────────Gentle──────────────────────────╮"
+
+test "before the first move, a gentle screen differs only by the word in its top wall" {
+  var usual = Screen { game: Game.new(84, 1) }
+  var gentle = Screen { game: Game.new(84, 1, pace: :gentle) }
+  expect gentle.text().lines()[1] == gentle_wall
+  expect gentle.text().replace("Gentle", "──────") == usual.text()
+}
+
+test "Gentle shows whenever the kitchen does, on the next page too" {
+  var screen = Screen { game: Game.new(84, 1, pace: :gentle) }
+  for (keys, ticks, sight) in [
+    ("w", 5, "Page 1 of 10"),
+    (" ", 0, "Paused"),
+    ("?", 0, "Answer"),
+    ("q", 0, question),
+    (" ", 90, "All gone!"),
+    ("\r", 0, "Page 2 of 10"),
+    ("a", 1000, "ate the dog"),
+  ] {
+    text = screen.after(keys, ticks)
+    expect text.contains(sight) and text.lines()[1] == gentle_wall
+  }
+}
