@@ -8,6 +8,7 @@ There are ten pages. Each one that you clear shows its working, which is printed
     tmp/main
     tmp/main --seed 84 --page 9    # the same homework every time, from page 9
     tmp/main --sums tonight.txt    # your own sums, in place of the ten pages
+    tmp/main --gentle              # slower small numbers, for small paws
 
 It needs a UTF-8 terminal of at least 80 by 24.
 
@@ -28,6 +29,16 @@ quit: `y` quits, `n` stays, and a move carries on. Ctrl-C quits at once.
 - **A wrong sum isn't the end.** When nothing can merge, the homework sends in a correction.
 - **You have three lives a page.** A page earns a star for being cleared, one for no corrections and
   one for no bites.
+
+## A gentler chase
+
+`--gentle` suits a player who's slow on the keys. A one-digit number, on either side of zero, takes
+200 ms longer over every step, so a 1 takes 480 ms and not 280. A larger number is still never quicker,
+so a two-digit one keeps pace with a 9, at 800 ms. The huge numbers, the dog, the waits and the stars
+are as usual.
+
+It lasts for the whole game, and "Gentle" shows in the kitchen's top wall. It works with `--sums`,
+`--page` and `--seed`, and a seed gives the same pages, laid out the same way, with or without it.
 
 ## Your own homework
 

@@ -7,6 +7,7 @@ import screen_io { ScreenIo }
 import system
 import terminal
 import extra/term_ui as ui
+import ./chasing { Pace }
 import ./game { Game }
 import ./homework { Homework }
 import ./sheet
@@ -25,11 +26,15 @@ import ./view
 // 2 + 3 * 4 = 14
 // 3+4-7
 //
+// With --gentle, a one-digit number takes 200 ms longer over every step. A
+// two-digit number keeps pace with a 9, and the huge ones are no slower.
+//
 // The options are:
 data Options {
   seed: Int?,       // get the same homework as another game with this seed
   page: Int = 1,    // start at this page, of the ten or of the file's
   sums: cli.File?,  // play the sums in this file, in place of the ten pages
+  gentle: Bool,     // slow the small numbers down, for the whole game
 }
 
 Options is cli.Cli { sums as "--sums FILE" }
@@ -58,7 +63,8 @@ fn print_working(game: Game, sums: cli.File?) {
   for page in game.marked { Console.print(sheet.working(page).text()) }
   if game.phase is :finished { Console.print(sheet.report(game).text()) }
   sums_option = if sums is some(file) { "--sums {file.text()} " } else { "" }
-  Console.print("To get the same homework again, use {sums_option}--seed {game.seed}")
+  pace_option = if game.chase.pace is :gentle { " --gentle" } else { "" }
+  Console.print("To get the same homework again, use {sums_option}--seed {game.seed}{pace_option}")
 }
 
 fn choose_homework(sums: cli.File?) -> Homework {
@@ -77,7 +83,8 @@ fn main() -> u8 {
     return cli.report(cli.invalid("homework", "--page must be 1 to {homework.page_count()}"))
   }
 
-  var game = Game.new(options.seed else Random.below(100_000), options.page, homework)
+  pace: Pace = if options.gentle { :gentle } else { :usual }
+  var game = Game.new(options.seed else Random.below(100_000), options.page, homework, pace)
   ending = run_on_screen(edit game) catch e {
     return io.report(1, "homework: can't use the terminal: {e}")
   }

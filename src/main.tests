@@ -244,3 +244,41 @@ test "the last of 30 pages leads to a report of all 30, and the file is named at
 
     """
 }
+
+test "--gentle slows the chase, and is named after the seed" {
+  run_as_written()  // The keys only work if each comes on time.
+  Env.arguments = ["--gentle", "--seed", "84"]
+  Stdin.after(1020ms, "w")
+
+  // The page takes 3.6 s, so there's nothing to print just before that.
+  (played, is_cleared) = each((3500ms, false), (3700ms, true))
+  Stdin.after(1020ms + played, "qy")
+  expect main() == 0
+
+  (screens, printed) = screens_and_printed()
+  working = """
+    Page 1: Taking away
+      4 − 4 = 0
+      ★★★  Full marks. Good dog!
+
+    To get the same homework again, use --seed 84 --gentle
+
+    """
+  expect screens.contains("Gentle") and printed == if is_cleared { working } else { "" }
+}
+
+test "--gentle works with --sums and --page" {
+  run_as_written()  // The keys only work if each comes on time.
+  Fs.files["tonight.txt"] = tonight.bytes
+  number = each(1..=3)
+  Env.arguments = ["--sums", "tonight.txt", "--seed", "5", "--gentle", "--page", "{number}"]
+  start = game.set_at_home(["7 x 8", "2 + 3 * 4", "3+4-7"], seed: 5, number: number, pace: :gentle)
+  Stdin.after(play_perfectly(start, 1020ms) + 2s, "qy")
+  expect main() == 0
+
+  printed = screens_and_printed().1
+  expect printed.starts_with("Page {number}: Set at home") and printed.contains("Full marks.")
+  expect printed.ends_with(
+    "\nTo get the same homework again, use --sums tonight.txt --seed 5 --gentle\n"
+  )
+}

@@ -9,6 +9,9 @@ import subprocess
 import termios
 import time
 
+usage = subprocess.check_output([os.environ["PROGRAM"], "--help"], text=True, timeout=30)
+assert "With --gentle, a one-digit number takes 200 ms longer" in usage, usage
+
 keyboard, terminal = pty.openpty()
 fcntl.ioctl(terminal, termios.TIOCSWINSZ, struct.pack("4H", 24, 80, 0, 0))
 
