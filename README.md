@@ -89,8 +89,12 @@ A bad file is refused before the game starts, with status 2 and a line for each 
 - **Carrying.** On its turn, a number with no sign picks one up if it steps onto one, and not
   otherwise. A carrier keeps its own. Which of two signs a number takes, and where an unused one goes
   back to, are only tested.
-- **Size.** A number that's farther from zero is never quicker, and never smaller. The paces
-  themselves are only tested.
+- **Size.** A number that's farther from zero is never quicker, with or without `--gentle`, and never
+  smaller. The paces themselves are only tested.
+- **Gentle.** At the gentle pace, a one-digit number takes exactly five ticks longer over a step, no number
+  is quicker than usual, and from 80 up none is slower. A game keeps the pace that it began with, on every
+  page. That `--gentle` chooses that pace, and that it leaves the pages and their layout alone, are only
+  tested.
 - **Room.** No number starts on top of another, on a sign or on the dog. Each place is checked for the
   first two as it's chosen, and that one is always left is only tested. No tick leaves one number on
   top of another. A merger puts its answer on the nearest tile to its first number that has room,
@@ -125,12 +129,12 @@ checked at run time, and the proofs cover the calls that return.
 ## What's only tested
 
 - In random play, on real pages and in crowded kitchens, every tick matches a plain model of the rules
-  (src/model.tests).
+  (src/model.tests), at both paces.
 - In random play, the screen shows the dog, the numbers and the signs where they are, and the trails
   show the steps that the numbers go on to take. The legend matches how each kind moves. A sum that's
   written in the kitchen is never cut short.
 - A search finds key presses, at five a second, that clear each of the ten pages with no bite and no
-  correction, for a few seeds. It does so for tonight.txt's three sums too.
+  correction, for a few seeds and both paces. It does so for tonight.txt's three sums too.
 - Made-up sums, written with school's brackets, are read back with the same steps and total, or refused
   if they break a limit. No made-up line causes a panic.
 - The whole answer of a page that's set at home fits in 80 by 24. So does a report of up to 30 pages,

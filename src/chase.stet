@@ -47,6 +47,7 @@ pub type Chase {
 }
   // The working is what really happened.
   claim every method { accounts.explains(old self, self) }
+  claim every method { @pace == old @pace }
   // Nothing takes a life but a tick, and nothing gives one back.
   claim every method except [tick] { @lives == old @lives }
   // Other modules can only move a number by a tick.
@@ -55,6 +56,10 @@ pub type Chase {
 // Scatters a page's numbers and signs around the kitchen.
 pub fn Chase.new(page: Page, edit rng: Rng, pace: Pace = :usual) -> Chase {
   claim result.lives == 3 and result.working.is_empty()
+
+  // It has the pace that was asked for, from each number's very first step.
+  claim result.pace == pace
+  claim every each in result.pursuers { each.rest == chasing.ticks_per_step(each.number, pace) }
 
   // It has just the page's numbers and signs, and nobody starts with one.
   claim result.pursuers.map(each => each.number.value()) == page.numbers()

@@ -108,6 +108,18 @@ pub proof fn larger_is_never_quicker(small: Integer, large: Integer, pace: Pace)
   claim ticks_per_step(small, pace) <= ticks_per_step(large, pace)
 }
 
+// Five ticks are 200 ms.
+pub proof fn gentle_only_slows_small_numbers(number: Integer) {
+  claim ticks_per_step(number, :gentle) >= ticks_per_step(number, :usual)
+  claim if number.value().abs() < 10 {
+    ticks_per_step(number, :gentle) == ticks_per_step(number, :usual) + 5
+  }
+
+  claim if number.value().abs() >= 80 {
+    ticks_per_step(number, :gentle) == ticks_per_step(number, :usual)
+  }
+}
+
 // A number's width and height, in tiles.
 table extent(size: Bulk) -> (Int, Int) {
   0..=9       => (1, 1)

@@ -48,6 +48,8 @@ pub type Game {
   claim if @is_asking_to_quit { @phase is not :running }
   // A page only ends when its chase has.
   claim if @phase is :eaten | :cleared(_) | :finished { @chase.is_lost() or @chase.is_cleared() }
+  // The pace lasts for the whole game.
+  claim every method { @chase.pace == old @chase.pace }
   // Only a tick marks a page, and turning or restarting one never loses an earlier page's working.
   claim every method except [tick] { @marked == old @marked }
   // A page that has ended stays ended, so it can't be marked twice or played on with no lives.
@@ -69,6 +71,7 @@ pub fn Game.new(
   pace: Pace = :usual,
 ) -> Game {
   require homework.has_page(number)
+  claim result.chase.pace == pace
 
   var rng = random.stream(seed, number)
   page = homework.page(number, edit rng)
