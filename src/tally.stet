@@ -55,9 +55,7 @@ pub proof fn sides_join(
   prove every at in 0..sums.size {
     every n: Int { uses(sums[at], n) <= remaining(n, numbers, sums[..at]) }
   } by {
-    if at < left_sums.size {
-      prove sums[..at] == left_sums[..at] + right_sums[..0]
-    } else {
+    if at < left_sums.size {} else {
       adds_up(n, left, left_sums, right, right_sums[..at - left_sums.size], numbers)
     }
   }
