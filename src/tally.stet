@@ -55,7 +55,10 @@ pub proof fn sides_join(
   prove every at in 0..sums.size {
     every n: Int { uses(sums[at], n) <= remaining(n, numbers, sums[..at]) }
   } by {
-    if at < left_sums.size {} else {
+    if at < left_sums.size {
+      // So far, only the left side has been worked.
+      prove sums[..at] == left_sums[..at] + right_sums[..0]
+    } else {
       adds_up(n, left, left_sums, right, right_sums[..at - left_sums.size], numbers)
     }
   }
