@@ -69,62 +69,64 @@ A bad file is refused before the game starts, with status 2 and a line for each 
 
 ## What's proved
 
-- **Sums.** Every sum is exact, however large its numbers. A lone carrier is written first, two
-  carriers follow the fixed rule, and the answer doesn't depend on which ran into which. A merger is
-  the sum of two numbers that touch, and no carrier is left touching a number after a tick. Which
-  pair goes first in a three-way touch, and writing the sum out, are only tested.
-- **Pages.** Every exercise's numbers and signs make zero, and none is zero before the end. A chase
-  starts with just the numbers and signs that its page lists. That the list is the page's exercises
-  and decoys, and where they're scattered, are only tested.
+The chase runs in ticks, 25 to a second. A number is dazed, and neither moves nor bites, just after it
+arrives as an answer or a twin, and after any bite. Distances count tiles across plus up or down.
+
+- **Sums.** Every sum is exact, however large its numbers. The sign's carrier is written first, two
+  carriers follow the fixed rule, and the answer doesn't depend on which ran into which. Only numbers
+  that touch merge, and a carrier that touches one merges in that tick. Which pair goes first when
+  three touch is only tested.
+- **Pages.** The sums that a page is made from all cancel to zero, and reach no zero on the way. A chase
+  starts with just its page's numbers and signs. Gathering those from the sums, and scattering them,
+  are only tested.
 - **Your own pages.** For every line that's accepted, the page's answer uses each of its numbers and
-  signs exactly once, uses no zero and no number before it's there, and leaves nothing but a zero.
-  That's on paper: that the dog can lure them together in that order isn't proved. Reading a line always
-  ends. That the answer is the sum you wrote, which lines are refused, and reading the file are only
-  tested.
-- **Chasing.** In each tick, a number that was already there either keeps still or takes the first
-  step of its trail to the dog's tile, by the rule for its value. Its turns come exactly at its pace,
-  not counting the time that it's dazed. On its turn it does step, unless it has no sign and another
-  with none is in its way. That last part is proved of each turn, and of each whole tick that adds
-  nothing to the working. In a tick that does, the proof doesn't tell equal numbers apart.
+  signs exactly once, in an order that works, and leaves nothing but a zero. Reading a line always ends.
+  That the answer is the sum you wrote, which lines are refused, and reading the file are only tested.
+- **Chasing.** A number's turns come exactly at its pace, not counting the time that it's dazed. On its
+  turn it takes the next step of its trail, by the rule for its value, unless it has no sign and another
+  with none is in its way. It never moves otherwise. In a tick with a merger or a correction, the proof
+  is weaker: it would miss a skipped turn, or a mix-up between two equal numbers.
 - **Carrying.** On its turn, a number with no sign picks one up if it steps onto one, and not
   otherwise. A carrier keeps its own. Which of two signs a number takes, and where an unused one goes
   back to, are only tested.
 - **Size.** A number that's farther from zero is never quicker, with or without `--gentle`, and never
   smaller. The paces themselves are only tested.
-- **Gentle.** At the gentle pace, a one-digit number takes exactly five ticks longer over a step, no number
-  is quicker than usual, and from 80 up none is slower. A game keeps the pace that it began with, on every
-  page. That `--gentle` chooses that pace, and that it leaves the pages and their layout alone, are only
-  tested.
-- **Room.** No number starts on top of another, on a sign or on the dog. Each place is checked for the
-  first two as it's chosen, and that one is always left is only tested. No tick leaves one number on
-  top of another. A merger puts its answer on the nearest tile to its first number that has room,
-  counting across plus up or down. It has room wherever it covers no number that has no sign. That
-  there's always room for an answer, and which of two equally near tiles it takes, are only tested.
+- **Gentle.** A one-digit number takes exactly five ticks (200 ms) longer over a step. No number is
+  quicker than usual, and from 80 up none is slower. A game keeps its pace on every page. That
+  `--gentle` chooses that pace, and leaves the pages and their layout alone, is only tested.
+- **Room.** No number starts on another, on a sign or on the dog, and no tick leaves one on another. An
+  answer appears as near to its first number as it can without covering a number that has no sign. The
+  game checks each place as it chooses it, and would panic if none were free. That one always is, and
+  which of two equally near places an answer takes, are only tested.
 - **The working.** No number or sign appears, changes or vanishes without a line that says so. Each
   line only uses what the lines above it had left, and no line is ever changed.
-- **Corrections.** After every tick, either the page is cleared or there are two numbers and a sign.
-  That the dog can lure them together isn't proved. The step that sends corrections does nothing while
-  there are two numbers and a sign. It gives a lone number an equal twin, and sees that there's a minus.
-  The twin comes in at least 12 tiles from the dog, counting across plus up or down, clear of the dog
-  and the other number, and dazed for 40 ticks. That nothing else sends a correction is only tested.
-- **Bites.** The dog never leaves the floor. It loses one life at a time, and only to a number that's
-  awake and covers its tile. No tick ends with such a number there and no life lost.
-- **Stars.** A page is marked with its chase's own working. One bite costs a star, and so does one
-  correction. Turning or restarting a page never loses what was marked. Adding up the best attempts
-  is only tested.
+- **Corrections.** Until a page is cleared, every tick leaves at least two numbers and a sign. A lone
+  number gets an equal twin, and a minus if there's none. The twin comes in at least 12 tiles from the
+  dog, clear of it and of the other number, and is dazed for 40 ticks (1.6 s). The code for corrections
+  sends none while there are two numbers and a sign. That nothing else sends one is only tested.
+- **Bites.** The dog never leaves the floor. It loses one life at a time, and only to a number that
+  covers its tile and isn't dazed. Such a number always bites.
+- **Stars.** A cleared page is marked with the working that its chase produced. Being bitten costs one
+  star, however often, and being corrected costs another. Turning or restarting a page never loses what
+  was marked. Adding up the best attempts is only tested.
 - **Quitting.** Asking pauses a running chase and changes nothing else, and staying only takes the
-  question away. While it's asked, a tick leaves the question, the dog, the numbers, the signs, the
-  lives, the working and the marked pages as they were. Of the keys that the game handles in a window
-  that's large enough, only a `y` to a question that was already asked ends an unfinished game. That
-  `q` asks, that `y` does quit, what the other keys do to the question, Ctrl-C, and judging the
+  question away. While the question waits, nothing moves and you lose no life, star or working. In a
+  window that's large enough, no key but Ctrl-C ends an unfinished game, except `y` in answer to the
+  question. That `q` asks, that `y` does quit, what the other keys do to the question, and judging the
   window's size are only tested.
 
-No proof is about what's drawn on the screen. The proofs count in ticks, and that one takes 40 ms is
-only tested. They also rely on a few helpers that are only tested: which tiles the furniture covers,
-how a large number is centered, whether two numbers overlap or touch, and which letter was typed.
+These gaps apply to all of the above:
 
-A tick is proved to end, but nothing proves that the game can't panic. Overflow and indexes are
-checked at run time, and the proofs cover the calls that return.
+- **A wide number's place is one tile.** Its steps and distances are proved for that tile, and not for
+  the whole block that you see. At a wall, the tile can be at the block's edge, so the block may slide
+  or stand still while the tile follows the trail (see REVIEWS.md). A huge twin's nearest edge can be
+  as little as 7 tiles from the dog.
+- **Cancelling is proved on paper.** That the dog can lure the numbers together isn't proved.
+- **Nothing is proved about what's drawn or printed,** or that a tick really takes 40 ms.
+- **The proofs rely on a few helpers that are only tested:** which tiles the furniture and the numbers
+  cover, whether two numbers overlap or touch, and which letter was typed.
+- **A tick is proved to end, but the game could still panic.** Overflow and indexes are checked as it
+  runs, and the proofs cover only what doesn't panic.
 
 ## What's only tested
 
