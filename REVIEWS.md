@@ -46,3 +46,44 @@ These are known gaps, and not counted as bugs.
 - **Play.** About 5,500 random games at both paces, mostly on made-up pages with huge and negative
   numbers, were played and drawn with no panic. A search cleared all 627 layouts that it was given, when
   it was allowed bites and corrections.
+
+## 2027-01-09, a second look, at 923771e
+
+No new bug. The one above is still there, and it reaches further than was reported.
+
+### More on the bug at a wall: two-digit numbers have it too
+
+| Input | The right answer | What it did |
+|-|-|-|
+| `--page 5 --seed 1`, down | The 28 starts at the right wall. It's even and its arrow is ↙, so it goes diagonally. | Its first step was straight down, still showing ↙. Its second was diagonal. |
+
+So a fix, or a line in NOTES.md, has to cover every number that's wider than one tile.
+
+### For the owner to decide
+
+These aren't counted as bugs.
+
+- **A bullet, a label or a date in a file of sums can be read as arithmetic, with no warning.** `- 7 x 8`
+  is played as -7 × 8, `(1) -3 + 5` as 1 − 3 + 5, and the heading `2027-01-09` as 2027 − 1 − 9. Each
+  follows the written rules. The labels `1.` and `2)` are refused.
+- **No written rule says which of two signs a huge number takes,** if it steps onto both at once. It's
+  rare: 3 of 5,631 pick-ups in random play on page 9. It took the × each time, and left the −.
+- **On a link that stalls in the middle of an arrow key, the dog can go the wrong way.** With 200 ms
+  between its bytes, the left arrow's last byte is read as the letter D, and the dog steps right. With
+  40 ms it steps left.
+
+### What was tried
+
+- **What's drawn.** 26,756 screens from random play, mostly with huge and negative numbers, were read
+  back by a separate script. Every number that the dog wasn't standing on showed its own value and sign,
+  in huge digits or plain ones. All 2,165 sums in captions were whole and right.
+- **The ticket.** Cases 4 and 5 kept their times in the built program. Without `--gentle`, 23 one-key
+  games ended with the same screen and last printed lines as a build from before the ticket. In 100,000
+  layouts, both paces started alike, no two numbers touched, and no sign was on a trail.
+- **The ten pages.** The tests' search found a three-star play in 996 of 1,000 layouts, for seeds 0 to
+  99. It missed page 6 with seed 87, page 8 with 70 and 98, and page 10 with 20. It isn't exhaustive.
+- **Terminals.** tmux, `NO_COLOR`, 16 colors, `TERM=dumb`, sizes of 0 by 0 and 1000 by 300, Ctrl-S,
+  function keys, arrows with Shift or Ctrl, output that isn't read for 8 s, and a pipe for a keyboard.
+  The working was printed after SIGINT, SIGQUIT, and a quit while the sheet was coming up.
+- **Files.** One removed during play, two joined with their byte-order marks, answers written first or
+  left as `?`, and a line slid across each power of two from 4 KB to 256 KB.
