@@ -1,10 +1,7 @@
 # Notes
 
 ## Open questions
-- Should `--gentle` slow 10 to 79 too? Its ticket only names the one-digit numbers. But 200 ms more puts
-  a 6 at 680 ms and a 9 at 800 ms, while a 10 usually takes 640 ms, and that would break rule 4. So for
-  now, 10 to 79 take 800 ms with `--gentle`, which is the least that keeps both the rule and the whole
-  200 ms. The other way is to leave them alone and stop 6 to 9 at 640 ms, so that a 9 gains only 40 ms.
+None.
 
 ## Rules that must always hold
 1. Every sum is exactly right, however large its numbers are.
