@@ -254,6 +254,29 @@ test "a twin comes in at the far side, and waits for 1.6 s before it sets off" {
   expect chase.pursuers[1].tile != entrance
 }
 
+test "a huge number heads for the nearest tile that it can reach to a dog at a wall" {
+  var chase = Chase {
+    pursuers: [number_at(101, 2, 5), number_at(1000, 15, 1)],
+    floor: [sign_at(:plus, 18, 18)],
+  }
+
+  way_to_wall = [Direction.up] + List.filled(9, Direction.left)
+  for direction in way_to_wall {
+    chase.dog.steer(direction)
+    for _ in 0..2 { chase.dog.tick() }
+  }
+
+  expect chase.dog.tile == Tile { x: 0, y: 11 }
+  for turn in 1..=5 {
+    expect chase.lives == 3
+    chase.wait(23)
+    expect chase.pursuers[0].body()
+      == kitchen.Area { left: 0, top: 4 + turn, right: 4, bottom: 6 + turn }
+  }
+
+  expect chase.lives == 2
+}
+
 // The times, in ms from now, of this number's next three steps.
 fn Chase.step_times(edit self, at: Size) -> List<Int> {
   var times = List<Int>()

@@ -210,3 +210,42 @@ test "the same seed gives the same page and layout at either pace" (number: Page
   expect gentle.chase.pursuers.map(each => (each.number, each.tile))
     == usual.chase.pursuers.map(each => (each.number, each.tile))
 }
+
+// The middle of this number's block, or the left tile of two.
+fn Game.middle_of(self, number: Str) -> (Int, Int) {
+  found = @chase.pursuers.first_where(each => "{each.number}" == number)
+  block = found?.body() else panic("it's in the kitchen")
+  ((block.left + block.right) / 2, (block.top + block.bottom) / 2)
+}
+
+// Waits for this number's block to move. Returns how many ms that took, and where it then is.
+fn Game.next_move(edit self, number: Str) -> (Int, (Int, Int)) {
+  was = @middle_of(number)
+  ms = @time_until(now => now.middle_of(number) != was)
+  (ms, @middle_of(number))
+}
+
+test "a huge even number leaves the left wall diagonally" {
+  var game = Game.new(6, 9)
+  game.steer(:down)
+  expect game.middle_of("152") == (2, 4)
+  expect game.next_move("152") == (920, (3, 5))
+  expect game.next_move("152") == (920, (4, 6))
+}
+
+test "a two-digit number leaves the right wall on its first turn" {
+  (seed, page, number, ms, down) = each((6, 9, "19", 640, 0), (1, 5, "28", 680, 1))
+  var game = Game.new(seed, page)
+  game.steer(:down)
+  (x, y) = game.middle_of(number)
+  expect x == 17 and game.next_move(number) == (ms, (16, y + down))
+}
+
+test "a huge number at a wall doesn't stand idle beside the dog" {
+  var game = set_at_home(["999 x 999"], seed: 5)
+  game.steer(:up)
+  (x, y) = game.middle_of("998001")
+  expect game.next_move("998001") == (1080, (x, y + 1))
+  expect game.next_move("998001") == (1080, (x, y + 2)) and game.chase.lives == 3
+  expect game.next_move("998001") == (1080, (x + 1, y + 2)) and game.chase.lives == 2
+}

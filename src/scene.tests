@@ -26,6 +26,31 @@ test "a number is shown with its sign and its trail" {
   expect picture(Integer.from_int(-42), :plus)[4].starts_with("-42+")
 }
 
+// The marks of this number's trail that its block doesn't hide, row by row.
+fn marks(number: Int, tile: Tile, dog: Tile) -> List<Text> {
+  pursuer = Pursuer.of(Integer.from_int(number), tile, :usual) else panic("it isn't zero")
+  var frame = Frame.new((columns, rows)), found = List<Text>()
+  draw_trail(edit frame, pursuer, dog)
+  for y, line in frame.text().lines() {
+    for column, mark in line.char_list() {
+      x = column / tile_columns
+      if mark != ' ' and not pursuer.body().covers(Tile { x, y }) { found.push("{mark} {x},{y}") }
+    }
+  }
+
+  found
+}
+
+test "a huge number's dots follow its route to a dog at a wall, and go on to the dog" {
+  expect marks(101, Tile { x: 2, y: 5 }, dog: Tile { x: 0, y: 11 })
+    == ["↓ 2,7", "· 2,8", "· 2,9", "· 2,10", "· 0,11", "· 1,11", "· 2,11"]
+}
+
+test "an arrow past the end of its route shows its next step, and not the way that the dots go" {
+  expect marks(10_000, Tile { x: 4, y: 16 }, dog: Tile { x: 0, y: 18 })
+    == ["· 0,18", "· 1,18", "· 2,18", "↓ 3,18"]
+}
+
 test "a huge number has huge digits" {
   lines = picture(Integer.from_int(-108), :minus)
   expect lines[3].starts_with("╺┓  ┏━┓ ┏━┓")
