@@ -8,6 +8,7 @@ pub data Spot { x: Int, y: Int }
 
 pub data Loose { sign: Sign, home: Spot }
 
+// `spot` is the middle of its block, or the left tile of two.
 pub data Number { value: Int, spot: Spot, sign: Loose? = none, wakes_at: Int = 0, steps_at: Int }
 
 pub data Model {
@@ -20,7 +21,10 @@ pub data Model {
   is_gentle: Bool,
 }
 
-pub fn Number.new(value: Int, spot: Spot, is_gentle: Bool, wakes_at: Int = 0) -> Number {
+// A wall that's in the way pushes it into the kitchen.
+pub fn Number.new(value: Int, place: Spot, is_gentle: Bool, wakes_at: Int = 0) -> Number {
+  (left, right, up) = margins(value)
+  spot = Spot { x: place.x.clamp(left, 18 - right), y: place.y.clamp(up, 18 - up) }
   Number { value, spot, wakes_at, steps_at: wakes_at + pace(value, is_gentle) }
 }
 
@@ -44,13 +48,19 @@ fn usual_pace(value: Int) -> Int {
   }
 }
 
+// How many tiles its block has to the left of its spot, to the right, and both above and below.
+fn margins(value: Int) -> (Int, Int, Int) {
+  digits = min("{value.abs()}".size, 5)
+  [(0, 0, 0), (0, 1, 0), (2, 2, 1), (3, 3, 1), (4, 4, 1)][digits - 1]
+}
+
+const spots: List<Spot> = List.filled_by(19 * 19, at => Spot { x: at % 19, y: at / 19 })
+
 fn Number.tiles(self) -> List<Spot> {
-  digits = min("{@value.abs()}".size, 5)
-  (left, right, up) = [(0, 0, 0), (0, 1, 0), (2, 2, 1), (3, 3, 1), (4, 4, 1)][digits - 1]
-  (x, y) = (@spot.x.clamp(left, 18 - right), @spot.y.clamp(up, 18 - up))
+  (left, right, up) = margins(@value)
   var tiles = List<Spot>()
   for dx in -left..=right {
-    for dy in -up..=up { tiles.push(Spot { x: x + dx, y: y + dy }) }
+    for dy in -up..=up { tiles.push(Spot { x: @spot.x + dx, y: @spot.y + dy }) }
   }
 
   tiles
@@ -62,8 +72,16 @@ fn Number.is_within(self, reach: Int, other: Number) -> Bool {
   @tiles().any(a => theirs.any(b => (a.x - b.x).abs() <= reach and (a.y - b.y).abs() <= reach))
 }
 
+// Of the spots where its whole block is in the kitchen, the nearest to the dog.
+fn Number.goal(self, dog: Spot) -> Spot {
+  (left, right, up) = margins(@value)
+  inside = spots.filter(spot => left <= spot.x <= 18 - right and up <= spot.y <= 18 - up)
+  inside.min_by(spot => steps_between(spot, dog)) else panic("every number fits in the kitchen")
+}
+
 fn Number.stepped(self, dog: Spot) -> Number {
-  (across, upright) = ((dog.x - @spot.x).abs(), (dog.y - @spot.y).abs())
+  goal = @goal(dog)
+  (across, upright) = ((goal.x - @spot.x).abs(), (goal.y - @spot.y).abs())
   (goes_across, goes_upright) = if across == 0 or upright == 0 or (@value > 0 and @value % 2 == 0) {
     (true, true)
   } else if @value > 0 {
@@ -73,8 +91,8 @@ fn Number.stepped(self, dog: Spot) -> Number {
   }
 
   var moved = copy self
-  if goes_across { moved.spot.x += (dog.x - @spot.x).sign() }
-  if goes_upright { moved.spot.y += (dog.y - @spot.y).sign() }
+  if goes_across { moved.spot.x += (goal.x - @spot.x).sign() }
+  if goes_upright { moved.spot.y += (goal.y - @spot.y).sign() }
   moved
 }
 
@@ -152,7 +170,6 @@ fn steps_between(a: Spot, b: Spot) -> Int { (a.x - b.x).abs() + (a.y - b.y).abs(
 
 // Looks one step farther from `wanted` each time, until the answer is on no number without a sign.
 fn Model.spot_for(self, answer: Int, wanted: Spot, dog: Spot) -> Spot {
-  spots = List.filled_by(19 * 19, at => Spot { x: at % 19, y: at / 19 })
   for reach in 0..=36 {
     clear = spots.filter(spot => {
       steps_between(spot, wanted) == reach
@@ -174,11 +191,13 @@ fn Model.correct(edit self, dog: Spot) {
   if @numbers.is_empty() or (@numbers.size > 1 and not signs.is_empty()) { return }
   if @numbers.size == 1 {
     lone = copy @numbers[0]
-    twins = entrances
-      .map(((x, y)) => Number.new(lone.value, Spot { x, y }, @is_gentle, wakes_at: @now + 1600))
-      .filter(twin => not twin.is_within(1, lone) and not twin.tiles().has(dog))
-    farthest = twins.max_by(twin => steps_between(twin.spot, dog))
-    @numbers.push(farthest else panic("one entrance is always clear"))
+    clear = entrances.map(((x, y)) => Spot { x, y }).filter(entrance => {
+      twin = Number.new(lone.value, entrance, @is_gentle)
+      not twin.is_within(1, lone) and not twin.tiles().has(dog)
+    })
+
+    farthest = clear.max_by(spot => steps_between(spot, dog)) else panic("one is always clear")
+    @numbers.push(Number.new(lone.value, farthest, @is_gentle, wakes_at: @now + 1600))
     @working.push("Correction: another {lone.value}")
   }
 

@@ -2,8 +2,20 @@
 import ./accounts
 import ./chase { Chase }
 import ./chasing { Pace }
-import ./kitchen { Tile }
+import ./kitchen { Area, Tile }
 import ./pursuer { Pursuer }
+
+// Of two tiles in the middle, the left one counts.
+pub spec fn is_middle_of(block: Area, tile: Tile) -> Bool {
+  tile.x == (block.left + block.right) / 2 and tile.y == (block.top + block.bottom) / 2
+}
+
+pub spec fn has_shifted(was: Area, now: Area, dx: Int, dy: Int) -> Bool {
+  now.left == was.left + dx
+    and now.right == was.right + dx
+    and now.top == was.top + dy
+    and now.bottom == was.bottom + dy
+}
 
 // Whether its wait runs out in the coming tick.
 pub spec fn is_due(was: Pursuer) -> Bool { was.daze + was.rest <= 1 }

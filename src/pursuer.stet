@@ -3,6 +3,7 @@ import big { Integer }
 import ./arithmetic { Operand, Sign }
 import ./chasing { Pace, Rule }
 import ./kitchen { Area, Tile }
+import ./movement
 
 // A sign, and the tile that it lies on whenever nobody is carrying it.
 pub data Token { sign: Sign, home: Tile }
@@ -19,6 +20,8 @@ pub type Pursuer {
 }
   // A zero vanishes, and never chases.
   claim @number.value() != 0
+  // It chases from the middle of the block that's seen, or from the left tile of two.
+  claim movement.is_middle_of(@body(), @tile)
   // A pursuer keeps its number, and the first sign that it picks up, until it merges.
   claim every method {
     @number == old @number and (old @carried is none or @carried == old @carried)
@@ -64,6 +67,15 @@ pub fn Pursuer.skip_turn(edit self, pace: Pace) { @rest = chasing.ticks_per_step
 
 pub fn Pursuer.step_toward(edit self, dog: Tile, pace: Pace) {
   claim @tile == chasing.rule_for(@number).step(old @tile, dog)
+
+  // The whole block takes the step, and it only stands still once it has reached the dog.
+  claim movement.has_shifted(
+    (old self).body(),
+    @body(),
+    @tile.x - old @tile.x,
+    @tile.y - old @tile.y,
+  )
+  claim @body() != (old self).body() or @body().covers(dog)
 
   @tile = @rule().step(@tile, dog)
   @rest = chasing.ticks_per_step(@number, pace)
