@@ -7,7 +7,9 @@ None.
 1. Every sum is exactly right, however large its numbers are.
 2. The sign's carrier is written first, and it never matters which number ran into which.
 3. Every page starts with numbers and signs that can all cancel to zero.
-4. A number only moves the way that its rule and its trail show, and a larger one is never quicker.
+4. A number only moves the way that its rule and its trail show, and a larger one is never quicker. On
+   its turn, its whole block takes that step, unless another number is in its way or it has reached the
+   dog.
 5. The working is what really happened: no number appears, changes or vanishes without a line in it.
 6. I'm never left on a page with nothing that can merge.
 7. The dog stays on the kitchen floor, and loses a life only to a number that's touching it.
@@ -38,6 +40,10 @@ None.
 - Of two keys that come before the dog is ready, the later one counts.
 - A number with two digits is two tiles wide. From 100 it's five wide and three tall, from 1,000 seven
   wide, and from 10,000 nine, where it stops growing.
+- A number that starts, appears or comes in too near a wall for its block is pushed into the kitchen, and
+  chases from there. The tile for an answer or a twin is chosen before that push.
+- Dots that go on to the dog, past where a wall stops a number, follow that number's rule. An arrow among
+  them shows the number's next step.
 - Numbers with no sign wait for one another, even if they then block each other until the dog moves
   (`--seed 85 --page 9`, then down once).
 - The dog, the numbers, the signs and the captions are drawn over the trails, and nothing else is. So a

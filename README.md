@@ -21,7 +21,9 @@ quit: `y` quits, `n` stays, and a move carries on. Ctrl-C quits at once.
 - **Dots show where each number will go** if you stay still. An odd number closes the shorter gap to
   you first, across or up and down, and then charges. An even one goes diagonally until it's in line
   with you. A negative one always closes the longer gap. Furniture stops only you.
-- **Larger numbers are slower,** and from 100 up they're huge.
+- **Larger numbers are slower,** and from 100 up they're huge. A number chases from the middle of its
+  block, or from the left tile of two. If you're too near a wall for that tile to reach you, it heads
+  for the nearest tile that it can reach, and its dots go on from there to you.
 - **A number that runs over +, − or × carries it** into the next number that it touches, even at a
   corner, and is written first: a 3 that carries − into an 8 makes -5. If both carry a sign, the
   greater goes first. Between equal numbers, − beats ×, and × beats +. Numbers with no sign just
@@ -70,7 +72,8 @@ A bad file is refused before the game starts, with status 2 and a line for each 
 ## What's proved
 
 The chase runs in ticks, 25 to a second. A number is dazed, and neither moves nor bites, just after it
-arrives as an answer or a twin, and after any bite. Distances count tiles across plus up or down.
+arrives as an answer or a twin, and after any bite. Distances count tiles across plus up or down. A number's
+tile is always the middle of its block, or the left one of two.
 
 - **Sums.** Every sum is exact, however large its numbers. The sign's carrier is written first, two
   carriers follow the fixed rule, and the answer doesn't depend on which ran into which. Only numbers
@@ -83,9 +86,10 @@ arrives as an answer or a twin, and after any bite. Distances count tiles across
   signs exactly once, in an order that works, and leaves nothing but a zero. Reading a line always ends.
   That the answer is the sum you wrote, which lines are refused, and reading the file are only tested.
 - **Chasing.** A number's turns come exactly at its pace, not counting the time that it's dazed. On its
-  turn it takes the next step of its trail, by the rule for its value, unless it has no sign and another
-  with none is in its way. It never moves otherwise. In a tick with a merger or a correction, the proof
-  is weaker: it would miss a skipped turn, or a mix-up between two equal numbers.
+  turn its whole block takes one step, by the rule for its value, toward the nearest tile to the dog
+  that it can reach. It only stays put if it's there already, on top of the dog, or if it has no sign
+  and another with none is in its way. It never moves otherwise. In a tick with a merger or a
+  correction, the proof is weaker: it would miss a skipped turn, or a mix-up between two equal numbers.
 - **Carrying.** On its turn, a number with no sign picks one up if it steps onto one, and not
   otherwise. A carrier keeps its own. Which of two signs a number takes, and where an unused one goes
   back to, are only tested.
@@ -117,10 +121,9 @@ arrives as an answer or a twin, and after any bite. Distances count tiles across
 
 These gaps apply to all of the above:
 
-- **A wide number's place is one tile.** Its steps and distances are proved for that tile, and not for
-  the whole block that you see. At a wall, the tile can be at the block's edge, so the block may slide
-  or stand still while the tile follows the trail (see REVIEWS.md). A huge twin's nearest edge can be
-  as little as 7 tiles from the dog.
+- **An answer's or a twin's distance is to the tile that's chosen for it.** Its block covers that tile,
+  but a wall may push its middle off it. A huge twin's nearest edge can be as little as 7 tiles from
+  the dog.
 - **Cancelling is proved on paper.** That the dog can lure the numbers together isn't proved.
 - **Nothing is proved about what's drawn or printed,** or that a tick really takes 40 ms.
 - **The proofs rely on a few helpers that are only tested:** which tiles the furniture and the numbers

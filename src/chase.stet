@@ -323,13 +323,11 @@ spec fn is_merger(sum: Sum, first: Pursuer, second: Pursuer, remaining: [Pursuer
     and (sum.answer.value() == 0
       or (remaining.last() is some(answer)
         and answer.number == sum.answer
-        and is_nearest_with_room(
-          sum.answer,
-          answer.tile,
-          first.tile,
-          remaining[..remaining.size - 1],
-        )
-        and answer.carried is none))
+        and answer.carried is none
+        and any place: Tile {
+          answer.body() == chasing.body(sum.answer, place)
+            and is_nearest_with_room(sum.answer, place, first.tile, remaining[..remaining.size - 1])
+        }))
 }
 
 fn Chase.collide(edit self, a: Size, b: Size) {
@@ -419,7 +417,10 @@ fn Chase.correct(edit self) {
   claim if old @pursuers.size == 1 {
     @pursuers.size == 2
       and @pursuers[1].daze == 40
-      and chasing.distance(@pursuers[1].tile, @dog.tile) >= 12
+      and (any entrance: Tile {
+        @pursuers[1].body() == chasing.body(@pursuers[1].number, entrance)
+          and chasing.distance(entrance, @dog.tile) >= 12
+      })
       and not @pursuers[1].body().covers(@dog.tile)
       and not @pursuers[1].touches(@pursuers[0])
   }

@@ -370,7 +370,7 @@ test "numbers keep to their trails and their speeds" (number: PageNumber, seed: 
       was = before.pursuers[at]
       still_for[at] += 1
       if now.tile != was.tile {
-        expect now.tile == was.rule().trail(was.tile, after.dog.tile)[0]
+        expect now.tile == was.route(after.dog.tile)[0]
         expect still_for[at] >= chasing.ticks_per_step(now.number, after.pace)
         still_for[at] = 0
       }

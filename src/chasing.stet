@@ -1,6 +1,7 @@
 // How a number chases: which way it goes, how quickly, and how much room it takes up.
 import big { Integer }
 import ./kitchen { Area, Tile }
+import ./movement
 
 // `who` and `how` are shown beside the kitchen.
 //
@@ -134,6 +135,23 @@ spec fn width_of(size: Int) -> Int {
   if size < 100 { return 2 }
   if size < 1000 { return 5 }
   if size < 10_000 { 7 } else { 9 }
+}
+
+// Whether a number's block fits between the walls with its middle on this tile.
+spec fn can_reach(number: Integer, tile: Tile) -> Bool {
+  movement.is_middle_of(body(number, tile), tile)
+}
+
+// The nearest tile to `wanted` that the middle of a number's block can reach.
+pub fn nearest_in_reach(number: Integer, wanted: Tile) -> Tile {
+  claim can_reach(number, result) and body(number, result) == body(number, wanted)
+  claim every rival: Tile {
+    if can_reach(number, rival) and rival != result {
+      distance(result, wanted) < distance(rival, wanted)
+    }
+  }
+
+  body(number, wanted).middle()
 }
 
 // The tiles that a number fills. They're centered on `tile`, unless a wall is in the way.

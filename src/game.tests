@@ -46,15 +46,15 @@ test "a dog that sits still is eaten, and gets the same page again" {
 }
 
 test "an answer with no room at its first number takes the nearest tile that has it" {
-  var game = Game.new(124, 5)
+  var game = Game.new(3020, 5)
   game.steer(:up)
   while game.chase.working.is_empty() { game.tick() }
-  expect game.chase.working.map(line => line.text()) == ["48 × 8 = 384"]
+  expect game.chase.working.map(line => line.text()) == ["45 × 5 = 225"]
 
-  // The 48 was in column 13, where 384 would cover the 6.
+  // The 45 was in column 10, where 225 would cover the 9.
   expect game.chase.pursuers.first_items(2)
       .map(each => ("{each.number}", Int(each.tile.x), Int(each.tile.y)))
-    == [("6", 11, 11), ("384", 14, 11)]
+    == [("9", 8, 11), ("225", 11, 11)]
 }
 
 test "every digit of the seed counts" {

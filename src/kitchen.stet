@@ -31,6 +31,9 @@ pub data Area { left: Coordinate, top: Coordinate, right: Coordinate, bottom: Co
 
 pub fn Tile.area(self) -> Area { Area { left: @x, top: @y, right: @x, bottom: @y } }
 
+// Of two tiles in the middle, it's the left one.
+pub fn Area.middle(self) -> Tile { Tile { x: (@left + @right) / 2, y: (@top + @bottom) / 2 } }
+
 pub fn Area.covers(self, tile: Tile) -> Bool {
   @left <= tile.x <= @right and @top <= tile.y <= @bottom
 }

@@ -22,7 +22,7 @@ pub spec fn is_due(was: Pursuer) -> Bool { was.daze + was.rest <= 1 }
 
 // The first tile of its trail.
 pub spec fn next_tile(was: Pursuer, dog: Tile) -> Tile {
-  chasing.rule_for(was.number).step(was.tile, dog)
+  chasing.rule_for(was.number).step(was.tile, chasing.nearest_in_reach(was.number, dog))
 }
 
 // Whether `now` is `was`, one tick later. `stun` is the daze from that tick's bite, or else 0.

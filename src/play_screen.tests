@@ -69,12 +69,13 @@ fn Picture.legend(self, number: Integer) -> [Cell] {
 
 fn Picture.color_of(self, number: Integer) -> Color { @legend(number)[0].style.color }
 
-// The tiles that a number really stands on if the dog stays still, starting with its own.
+// The tiles that the middle of a number's block really stands on if the dog stays still, starting
+// with the one that it's on.
 fn walk(start: Pursuer, dog: Tile) -> List<Tile> {
-  var walker = copy start, way: List<Tile> = [start.tile]
-  while walker.tile != dog {
+  var walker = copy start, way = List<Tile>()
+  while way.last() != walker.body().middle() {
+    way.push(walker.body().middle())
     walker.step_toward(dog, :usual)
-    way.push(walker.tile)
   }
 
   way
@@ -172,11 +173,11 @@ test "a small number reads as its value and its sign" (number: PageNumber, seed:
 }
 
 test "a huge answer doesn't hide a number that was beside the merger" {
-  var game = Game.new(124, 5)
+  var game = Game.new(3020, 5)
   game.steer(:up)
   while game.chase.working.is_empty() { game.tick() }
-  expect game.chase.working[0].text() == "48 × 8 = 384"
-  expect text_of(Picture.of(game).at(game.chase.pursuers[0].tile)) == " 6 "
+  expect game.chase.working[0].text() == "45 × 5 = 225"
+  expect text_of(Picture.of(game).at(game.chase.pursuers[0].tile)) == " 9 "
 }
 
 table pointing(symbol: Char) -> (Int, Int)? {
@@ -196,15 +197,22 @@ fn is_mark(cell: Cell) -> Bool { cell.symbol == '·' or pointing(cell.symbol) is
 // Only a caption is written on black.
 fn is_caption(cell: Cell) -> Bool { cell.style.background == :numbered(16) }
 
-// One step of a number's way to the dog.
-data Stride { color: Color, from: Tile, to: Tile }
+// One tile of a number's trail, and the way that an arrow there has to point.
+data Stride { color: Color, to: Tile, heading: (Int, Int) }
+
+fn heading_of(from: Tile, to: Tile) -> (Int, Int) { (to.x - from.x, to.y - from.y) }
 
 fn expect_true_trails(chase: Chase, picture: Picture) {
   var strides = List<Stride>()
   for each in chase.pursuers {
-    way = walk(each, chase.dog.tile)
+    (color, way) = (picture.color_of(each.number), walk(each, chase.dog.tile))
     for at in 1..way.size {
-      strides.push(Stride { color: picture.color_of(each.number), from: way[at - 1], to: way[at] })
+      strides.push(Stride { color, to: way[at], heading: heading_of(way[at - 1], way[at]) })
+    }
+
+    // Past where a wall stops it, the dots go on to the dog, and an arrow shows its next step.
+    for to in each.rule().trail(way[way.size - 1], chase.dog.tile) {
+      strides.push(Stride { color, to, heading: heading_of(way[0], way.get(1) else way[0]) })
     }
   }
 
@@ -212,10 +220,9 @@ fn expect_true_trails(chase: Chase, picture: Picture) {
     for cell in picture.at(tile) {
       if not is_mark(cell) { continue }
       expect strides.any(stride => {
-        heading = (tile.x - stride.from.x, tile.y - stride.from.y)
         stride.to == tile
           and stride.color == cell.style.color
-          and (pointing(cell.symbol) else heading) == heading
+          and (pointing(cell.symbol) else stride.heading) == stride.heading
       })
     }
   }
@@ -235,6 +242,30 @@ test "the trails show every step that the numbers will take, and no other" (
   seed: Int,
 ) {
   watch(number, seed, expect_true_trails)
+}
+
+// Random play seldom takes the dog to a wall. These ways lead to each wall, and to two corners.
+test "they do for wide numbers and a dog at a wall too" {
+  line = each("12 x 12", "-45 x 45", "999 x 999", "100 x 100")
+  var game = game.set_at_home([line], seed: each(0..3))
+  legs = each<List<(Direction, Int)>>(
+    [(:up, 1), (:left, 9)],
+    [(:up, 1), (:right, 9)],
+    [(:left, 3), (:up, 12)],
+    [(:down, 6), (:left, 9)],
+    [(:down, 6), (:right, 9)],
+  )
+  for (direction, steps) in legs {
+    for _ in 0..2 * steps {
+      game.steer(direction)
+      game.tick()
+    }
+  }
+
+  for _ in 0..20 {
+    expect_true_trails(game.chase, Picture.of(game))
+    for _ in 0..20 { game.tick() }
+  }
 }
 
 // Random play seldom cancels one pair while another is still chasing.

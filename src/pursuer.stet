@@ -28,12 +28,13 @@ pub type Pursuer {
   }
   claim every method except [step_toward] { @tile == old @tile }
 
-// Returns none for zero.
-pub fn Pursuer.of(number: Integer, tile: Tile, pace: Pace, daze: Size = 0) -> Pursuer? {
+// Returns none for zero. If a wall is in the way, its middle ends up farther in than `place`.
+pub fn Pursuer.of(number: Integer, place: Tile, pace: Pace, daze: Size = 0) -> Pursuer? {
   claim (result is none) == (number.value() == 0)
   claim if result is some(pursuer) { pursuer.number == number }
 
   if number.is_zero() { return none }
+  tile = chasing.nearest_in_reach(number, place)
   Pursuer { number, tile, daze, rest: chasing.ticks_per_step(number, pace) }
 }
 
@@ -47,8 +48,16 @@ pub fn Pursuer.touches(self, other: Pursuer) -> Bool { @body().touches(other.bod
 
 pub fn Pursuer.overlaps(self, other: Pursuer) -> Bool { @body().overlaps(other.body()) }
 
+// Where it's heading. That's the dog's tile, unless a wall would stop its block short of that.
+pub fn Pursuer.goal(self, dog: Tile) -> Tile { chasing.nearest_in_reach(@number, dog) }
+
+pub fn Pursuer.next_tile(self, dog: Tile) -> Tile { @rule().step(@tile, @goal(dog)) }
+
+// The tiles that it will step onto if the dog stays still.
+pub fn Pursuer.route(self, dog: Tile) -> List<Tile> { @rule().trail(@tile, @goal(dog)) }
+
 pub fn Pursuer.is_heading_over(self, spot: Tile, dog: Tile) -> Bool {
-  @rule().trail(@tile, dog).any(tile => chasing.body(@number, tile).covers(spot))
+  @route(dog).any(tile => chasing.body(@number, tile).covers(spot))
 }
 
 pub fn Pursuer.is_dazed(self) -> Bool { @daze > 0 }
@@ -66,7 +75,7 @@ pub fn Pursuer.can_bite(self, dog: Tile) -> Bool { @daze == 0 and @body().covers
 pub fn Pursuer.skip_turn(edit self, pace: Pace) { @rest = chasing.ticks_per_step(@number, pace) }
 
 pub fn Pursuer.step_toward(edit self, dog: Tile, pace: Pace) {
-  claim @tile == chasing.rule_for(@number).step(old @tile, dog)
+  claim @tile == movement.next_tile(old self, dog)
 
   // The whole block takes the step, and it only stands still once it has reached the dog.
   claim movement.has_shifted(
@@ -77,7 +86,7 @@ pub fn Pursuer.step_toward(edit self, dog: Tile, pace: Pace) {
   )
   claim @body() != (old self).body() or @body().covers(dog)
 
-  @tile = @rule().step(@tile, dog)
+  @tile = @next_tile(dog)
   @rest = chasing.ticks_per_step(@number, pace)
 }
 

@@ -127,11 +127,16 @@ fn draw_caption(edit frame: Frame, shown: Burst, edit taken: List<Area>) {
 
 // Dots show the way that a number will go if the dog stays still. Each rule has its own column of
 // the tile, so trails that cross don't hide each other. An arrow marks the first tile that's clear.
+//
+// If a wall ends the route early, the dots go on to the dog. The number never takes those steps, so
+// an arrow among them shows its next one.
 fn draw_trail(edit frame: Frame, pursuer: Pursuer, dog: Tile) {
-  (rule, body) = (pursuer.rule(), pursuer.body())
+  (rule, body, route) = (pursuer.rule(), pursuer.body(), pursuer.route(dog))
+  next_step = arrow(pursuer.tile, pursuer.next_tile(dog))
   var from = pursuer.tile
-  for tile in rule.trail(pursuer.tile, dog) {
-    mark = if body.covers(from) { arrow(from, tile) } else { "·" }
+  for at, tile in route + rule.trail(pursuer.goal(dog), dog) {
+    heading = if at < route.size { arrow(from, tile) } else { next_step }
+    mark = if body.covers(from) { heading } else { "·" }
     style = Style { color: rule_color(rule), background: ground_color(tile), bold: true }
     frame.put(tile.x * tile_columns + trail_column(rule), tile.y, mark, style)
     from = tile
