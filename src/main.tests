@@ -282,3 +282,14 @@ test "--gentle works with --sums and --page" {
     "\nTo get the same homework again, use --sums tonight.txt --seed 5 --gentle\n"
   )
 }
+
+test "a bullet or a label isn't played as part of a sum" {
+  run_as_written()           // If the disk failed, that would rightly be the complaint.
+  Terminal.attached = false  // So the test still ends if the file is accepted.
+  Fs.files["list.txt"] = "- 7 x 8\n3 + 4\n(1) -3 + 5\n− 12 + 5 = -7\n".bytes
+  Env.arguments = ["--sums", "list.txt"]
+  expect main() == 2 and Stdout.out.is_empty()
+
+  advice = "it looks like a bullet or a label: remove that, or write a negative number as -7"
+  expect Log.lines == [1, 3, 4].map(line => "list.txt:{line}: {advice}")
+}

@@ -29,6 +29,20 @@ expect answer("2x3+(4+5)") == "2 × 3 = 6, 4 + 5 = 9, 6 + 9 = 15, 15 − 15 = 0"
 expect answer("− 007 + 7 = 0") == "-7 + 7 = 0"
 expect answer("999 x 1001") == "999 × 1001 = 999999, 999999 − 999999 = 0"
 
+test "a line that's only a little like a bullet or a label is still played" {
+  (line, total) = each(
+    ("-7 x 8", -56),
+    ("(-7) x 8", -56),
+    ("(− 7) x 8", -56),
+    ("5 - - 3", 8),
+    ("(1 + 2) x 3", 9),
+    ("((1) + 2) x 3", 9),
+    ("2 x (3)", 6),
+    ("2027-01-09", 2017),
+  )
+  expect read_page(line).numbers().last() == total
+}
+
 test "a mistake is put in plain words" {
   only = "can't be used: only whole numbers, +, −, × and brackets can"
   (line, message) = each<(Str, Text)>(
