@@ -162,6 +162,30 @@ test "a sum means what it means at school" (seed: Int) {
   }
 }
 
+test "no list's bullet or label turns a sum into another one" (seed: Int) {
+  var rng = random.new(seed)
+  sum = any_page(edit rng).tip
+  n = rng.between(0, [9, 30, 99_999][rng.below(3)])
+  bullets: List<Text> = ["-", "−", "–", "+", "*", "x", "•"]
+  labels: List<Text> = [
+    "({n})",
+    "( {n}\t)",
+    "(0{n})",
+    "{n})",
+    "{n}.",
+    "{n}:",
+    "[{n}]",
+    "(a)",
+    "(x)",
+  ]
+  for mark in bullets + labels {
+    for gap in [" ", "\t", "  "] {
+      page = read_page("{pick(["", " ", "\t"], edit rng)}{mark}{gap}{sum}") catch _ { continue }
+      expect page.answer() == read_page(sum).answer()
+    }
+  }
+}
+
 // For other modules' tests.
 pub fn any_page(edit rng: Rng) -> Page {
   loop {
