@@ -84,9 +84,11 @@ None.
   columns. It's printed in one.
 - In a file of sums, a tab counts as a space, and a byte-order mark is ignored. A line's 60 characters
   don't include the spaces at its ends. A comment may be indented, and as long as I like.
-- A number may have leading zeros, and spaces after its minus, but none between its digits. `--3`, `+3`,
-  `2(3 + 4)`, a capital `X` and a total in brackets are refused.
-- A bad line's message gives the first thing that's found wrong with it.
+- A number may have leading zeros, but no spaces between its digits. It may have spaces after its minus,
+  unless that starts the line. `--3`, `+3`, `2(3 + 4)`, a capital `X` and a total in brackets are refused.
+- A label may have spaces inside its brackets, as in `( 1 )`. `((1))` isn't a label.
+- A bad line's message gives the first thing that's found wrong with it. A bullet or a label is looked
+  for first.
 - Bad lines count toward the 30 pages, so a file with more gets just the one line about that. `--page` is
   only checked once the file is good.
 - A pipe or a device is refused as a file that can't be read, since it might never end.

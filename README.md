@@ -61,6 +61,10 @@ Spaces are optional, and a page's line has at most 60 characters.
 - Brackets go first, then ×, and the rest goes left to right. No step may come to more than 999999
   either side of zero, and only the last may come to 0.
 - A sum may end in `=`, or in `=` and its total, which must be right.
+- A line that starts like a bullet or a label is refused. That's a minus and then a space or a tab, as in
+  `- 7 x 8`, or a number with no minus that's alone in brackets, as in `(1) 3 + 5`. Write a negative
+  number as `-7`.
+- A date such as `2027-01-09` can't be told from a sum, and is played as one. So put `#` before a heading.
 
 The page has the sum's numbers and signs. Unless the total is 0, it also has a twin of the total and one
 more −, so `7 x 8` is cleared by 7 × 8 = 56 and 56 − 56 = 0. Any other way of clearing it counts too.
@@ -141,7 +145,8 @@ These gaps apply to all of the above:
 - A search finds key presses, at five a second, that clear each of the ten pages with no bite and no
   correction, for a few seeds and both paces. It does so for tonight.txt's three sums too.
 - Made-up sums, written with school's brackets, are read back with the same steps and total, or refused
-  if they break a limit. No made-up line causes a panic.
+  if they break a limit. No made-up line causes a panic, and no common bullet or label turns a sum into
+  another one.
 - The whole answer of a page that's set at home fits in 80 by 24. So does a report of up to 30 pages,
   and the widest working that four pages of huge numbers can lead to.
 - The keys, the margin, the report, where the question about quitting shows, and that every clearing's

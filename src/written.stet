@@ -25,6 +25,12 @@ pub fn read_page(line: Str) -> Page {
   }
 
   trimmed = line.trim().replace("\t", " ")
+  if starts_like_list_item(trimmed) {
+    fail Mistake {
+      message: "it looks like a bullet or a label: remove that, or write a negative number as -7",
+    }
+  }
+
   check_characters(trimmed)
   (written, stated_total) = trimmed.cut('=')
   sum = read_whole_sum(written)
@@ -35,6 +41,13 @@ pub fn read_page(line: Str) -> Page {
     else Exercise.ending_in_zero(sum, :subtract_twin)
     else panic("a sum with an early zero was refused")
   Page { title: "Set at home", tip: written.trim(), exercises: [exercise] }
+}
+
+// A bullet such as "- " or a label such as "(1)" could otherwise be read as part of the sum.
+fn starts_like_list_item(line: Str) -> Bool {
+  if line.starts_with("- ") or line.starts_with("− ") { return true }
+  var input = scan.new(line)
+  input.eat_token("(") and not input.eat_word(digits).is_empty() and input.eat_token(")")
 }
 
 fn check_characters(line: Str) {

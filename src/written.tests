@@ -26,8 +26,15 @@ expect answer("10-4-3") == "10 − 4 = 6, 6 − 3 = 3, 3 − 3 = 0"
 expect answer("2 x 3 - 4 x 5") == "2 × 3 = 6, 4 × 5 = 20, 6 − 20 = -14, -14 − (-14) = 0"
 expect answer("4 × (-2) − -3 = -5") == "4 × (-2) = -8, -8 − (-3) = -5, -5 − (-5) = 0"
 expect answer("2x3+(4+5)") == "2 × 3 = 6, 4 + 5 = 9, 6 + 9 = 15, 15 − 15 = 0"
-expect answer("− 007 + 7 = 0") == "-7 + 7 = 0"
+expect answer("−007 + 7 = 0") == "-7 + 7 = 0"
 expect answer("999 x 1001") == "999 × 1001 = 999999, 999999 − 999999 = 0"
+
+test "a bullet or a label is the mistake that's named, whatever else is wrong with the line" {
+  start = each("- ", " −\t", "(1)", "( 007\t) ", "(0) ", "(10000) ")
+  rest = each("7 x 8", "007 + 7 = 0", "-3 + 5", "x 4", "(2 + 3)", "12 / 4", "1 + ".repeat(20))
+  expect mistake(start + rest)
+    == "it looks like a bullet or a label: remove that, or write a negative number as -7"
+}
 
 test "a line that's only a little like a bullet or a label is still played" {
   (line, total) = each(
@@ -149,7 +156,10 @@ test "a sum means what it means at school" (seed: Int) {
   for _ in 0..50 {
     sum = make_up(rng.between(2, 4), edit rng)
     line = sum.text + pick(["", "=", " = {sum.total}"], edit rng)
+    has_label =
+      line.strip_prefix("(") is some(rest) and rest.cut(')').0.parse_digits(10) is not none
     is_allowed = line.char_count() <= 60
+      and not has_label
       and sum.answers.all(each => each.abs() <= 999_999)
       and not sum.answers[..sum.answers.size - 1].has(0)
     expect (mistake(line) is none) == is_allowed
@@ -180,8 +190,8 @@ test "no list's bullet or label turns a sum into another one" (seed: Int) {
   ]
   for mark in bullets + labels {
     for gap in [" ", "\t", "  "] {
-      page = read_page("{pick(["", " ", "\t"], edit rng)}{mark}{gap}{sum}") catch _ { continue }
-      expect page.answer() == read_page(sum).answer()
+      line = "{pick(["", " ", "\t"], edit rng)}{mark}{gap}{sum}"
+      expect mistake(line) is not none or answer(line) == answer(sum)
     }
   }
 }
