@@ -245,6 +245,34 @@ test "the last of 30 pages leads to a report of all 30, and the file is named at
     """
 }
 
+// Clears a file's one page, quits, and returns what's printed after "use" in the last line.
+fn options_printed_for(name: Str) -> List<u8> {
+  run_as_written()  // The keys only work if each comes on time.
+  Fs.files[name] = "4-4\n".bytes
+  Env.arguments = ["--sums={name}", "--seed", "61"]
+  Stdin.after(1s, "s")
+  Stdin.after(6s, "qy")
+  expect main() == 0
+
+  options = Stdout.out.cut_bytes("\nTo get the same homework again, use ").1
+  options?.strip_suffix("\n") else panic("it's the last line")
+}
+
+test "the file's name is printed so that it can be pasted" {
+  (name, pasted) = each(
+    ("my sums.txt", "'my sums.txt'"),
+    ("Sam's.txt", `'Sam'\''s.txt'`),
+    ("a$b.txt", "'a$b.txt'"),
+    ("-x.txt", "./-x.txt"),
+    ("-my sums.txt", "'./-my sums.txt'"),
+    ("3+4.txt", "'3+4.txt'"),
+    ("café.txt", "'café.txt'"),
+    ("tonight.txt", "tonight.txt"),
+    ("Year_3/week-2.txt", "Year_3/week-2.txt"),
+  )
+  expect options_printed_for(name).utf8() == "--sums {pasted} --seed 61"
+}
+
 test "--gentle slows the chase, and is named after the seed" {
   run_as_written()  // The keys only work if each comes on time.
   Env.arguments = ["--gentle", "--seed", "84"]
