@@ -92,4 +92,6 @@ None.
 - Bad lines count toward the 30 pages, so a file with more gets just the one line about that. `--page` is
   only checked once the file is good.
 - A pipe or a device is refused as a file that can't be read, since it might never end.
-- The last printed line doesn't put quotes around the file's name, even if it has spaces.
+- In the last printed line, a file's name that starts with `-` gets `./` in front. It goes in single quotes,
+  with each apostrophe as `'\''`, unless it has only ASCII letters, digits, `.`, `_`, `-` and `/`. Its
+  bytes are printed as they were given, even if they aren't UTF-8.

@@ -73,6 +73,9 @@ more −, so `7 x 8` is cleared by 7 × 8 = 56 and 56 − 56 = 0. Any other way 
 A bad file is refused before the game starts, with status 2 and a line for each mistake, such as
 `bad.txt:2: the total is 56, not 54`. The game never writes the file, and reads no other.
 
+The last line that's printed has the options for the same homework, ready to paste into sh or bash, as in
+`--sums 'my sums.txt' --seed 61`.
+
 ## What's proved
 
 The chase runs in ticks, 25 to a second. A number is dazed, and neither moves nor bites, just after it
@@ -152,3 +155,4 @@ These gaps apply to all of the above:
 - The keys, the margin, the report, where the question about quitting shows, and that every clearing's
   working is printed at the end. test/run.py clears a page in the built program, and quits.
   test/sums.py does so with `--sums`, and gives it a pipe, a device and a file of 200 MB.
+  test/paste.py pastes the last printed line into sh and bash, for names with every ASCII mark.

@@ -4,7 +4,7 @@
 import cli
 import io
 import screen_io { ScreenIo }
-import system
+import system { Stdout }
 import terminal
 import extra/term_ui as ui
 import ./chasing { Pace }
@@ -62,9 +62,20 @@ fn print_working(game: Game, sums: cli.File?) {
   if game.marked.is_empty() { return }
   for page in game.marked { Console.print(sheet.working(page).text()) }
   if game.phase is :finished { Console.print(sheet.report(game).text()) }
-  sums_option = if sums is some(file) { "--sums {file.text()} " } else { "" }
+  sums_option = if sums is some(file) { "--sums {as_shell_word(file.text())} " } else { "" }
   pace_option = if game.chase.pace is :gentle { " --gentle" } else { "" }
-  Console.print("To get the same homework again, use {sums_option}--seed {game.seed}{pace_option}")
+  line = "To get the same homework again, use {sums_option}--seed {game.seed}{pace_option}\n"
+  Stdout.write(system.raw_name_bytes(line))  // The file's name may not be UTF-8.
+}
+
+const needs_no_quotes =
+  ascii_set_where(c => c is 'a'..='z' | 'A'..='Z' | '0'..='9' | '.' | '_' | '-' | '/')
+
+// Writes a file's name so that a shell passes it on whole, and it isn't taken for an option.
+fn as_shell_word(name: Str) -> Text {
+  path: Text = if name.starts_with("-") { "./{name}" } else { name }
+  if path.bytes.all(byte => needs_no_quotes.has(byte)) { return path }
+  "'" + path.replace("'", `'\''`) + "'"
 }
 
 fn choose_homework(sums: cli.File?) -> Homework {

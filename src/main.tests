@@ -240,7 +240,7 @@ test "the last of 30 pages leads to a report of all 30, and the file is named at
       3 of 90 stars.
       The dog ate the homework.
 
-    To get the same homework again, use --sums ./my sums.txt --seed 5
+    To get the same homework again, use --sums './my sums.txt' --seed 5
 
     """
 }
