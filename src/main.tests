@@ -134,6 +134,18 @@ test "quitting before the first move prints nothing" {
   expect main() == 0 and screens_and_printed().1 == ""
 }
 
+test "an arrow works on a link that stalls in the middle of it" {
+  run_as_written()  // The keys only work if each comes on time.
+  Env.arguments = ["--seed", "84"]
+  gap = each(0ms, 40ms, 60ms, 200ms, 1m)
+  parts = each<List<Str>>(["\x1b[", "A"], ["\x1b", "[A"], ["\x1b", "O", "A"])
+  for at, part in parts { Stdin.after(1s + gap * at, part) }
+
+  // One step up clears this page in 2.4 s.
+  Stdin.after(1s + gap * (parts.size - 1) + 2500ms, "qy")
+  expect main() == 0 and screens_and_printed().1.contains("Full marks.")
+}
+
 test "the working is printed after y, and after Ctrl-C at the question" {
   run_as_written()  // The keys only work if each comes on time.
   Env.arguments = ["--seed", "84"]

@@ -42,6 +42,21 @@ test "the arrows and WASD move the dog" {
   expect screen.game.chase.dog.tile == Tile { x, y }
 }
 
+test "an arrow whose bytes come 200 ms apart is one step its own way" {
+  (last, x, y) = each(("A", 9, 11), ("B", 9, 13), ("C", 10, 12), ("D", 8, 12))
+  middle = each("[", "O")
+  parts = each<List<Text>>(["\x1b{middle}", last], ["\x1b", middle + last], ["\x1b", middle, last])
+  var screen = Screen {}
+  for part in parts { _ = screen.after(part, 5) }
+  expect screen.game.chase.dog.tile == Tile { x, y }
+}
+
+test "a D that comes 200 ms after Esc is still a step right" {
+  var screen = Screen {}
+  for part in ["\x1b", "D"] { _ = screen.after(part, 5) }
+  expect screen.game.chase.dog.tile == Tile { x: 10, y: 12 }
+}
+
 test "every page's rules, tip and answer fit on the screen" {
   var screen = Screen { game: Game.new(each(0..10), each(1..=10)) }
   text = screen.text()
