@@ -57,6 +57,44 @@ test "a D that comes 200 ms after Esc is still a step right" {
   expect screen.game.chase.dog.tile == Tile { x: 10, y: 12 }
 }
 
+// Which way the dog should go once `piece` has come, by itself, after the bytes in `earlier`.
+fn meant_direction(earlier: Str, piece: Str) -> Direction? {
+  sent = earlier + piece
+  for (last, direction) in [("A", Direction.up), ("B", :down), ("C", :right), ("D", :left)] {
+    if sent.ends_with("\x1b[{last}") or sent.ends_with("\x1bO{last}") { return direction }
+  }
+
+  match piece {
+    "w" => :up
+    "s" => :down
+    "a" | "A" | "[A" | "OA" => :left
+    "d" | "D" | "[D" | "OD" => :right
+    else => none
+  }
+}
+
+test "however a link cuts up the keys, the dog goes where it was sent" (seed: Int) {
+  starts = ["\x1b", "\x1b", "[", "O", "\x1b[", "\x1bO"]
+  ends = ["A", "B", "C", "D", "[A", "OB", "[C", "OD", "\x1b[A", "\x1bOD"]
+  others = ["w", "a", "s", "d", "o", "x", "\t", "\x1bw", "\x1bD", "\x1b[1;2D", "\x1b[15~"]
+
+  var rng = random.new(seed), screen = Screen {}, expected = Game.new(1, 1), sent = ""
+  _ = screen.text()
+  for _ in 0..30 {
+    piece: Str = match rng.below(5) {
+      0 | 1 => starts[rng.below(starts.size)]
+      2 | 3 => ends[rng.below(ends.size)]
+      else => others[rng.below(others.size)]
+    }
+
+    if meant_direction(sent, piece) is some(direction) { expected.steer(direction) }
+    sent.add(piece)
+    for _ in 0..2 { expected.tick() }
+    _ = screen.after(piece, 2)
+    expect screen.game.chase.dog == expected.chase.dog and screen.game == expected
+  }
+}
+
 test "every page's rules, tip and answer fit on the screen" {
   var screen = Screen { game: Game.new(each(0..10), each(1..=10)) }
   text = screen.text()
