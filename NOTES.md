@@ -37,6 +37,8 @@ None.
   carriers too, and lasts through restarts, lost pages and turned pages.
 - With `--gentle`, "Gentle" is in the middle of the kitchen's top wall, and the last printed line ends in
   ` --gentle`.
+- Esc, then `[` or `O`, then `A`, `B`, `C` or `D`, with no other key between them, counts once as that
+  arrow, however long the gaps. A whole arrow within 50 ms of an Esc is Alt and that arrow, and does nothing.
 - Of two keys that come before the dog is ready, the later one counts.
 - A number with two digits is two tiles wide. From 100 it's five wide and three tall, from 1,000 seven
   wide, and from 10,000 nine, where it stops growing.

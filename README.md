@@ -18,6 +18,9 @@ The arrows or WASD take a step, and run if held. Space pauses, `?` shows the pag
 starts the page again, and Enter turns it once it's cleared. `q` pauses the chase and asks whether to
 quit: `y` quits, `n` stays, and a move carries on. Ctrl-C quits at once.
 
+If a slow link splits up an arrow key, it still counts as that arrow. Only plain arrows are put back
+together, so one with Shift, Ctrl or Alt may be read as a letter there.
+
 - **Dots show where each number will go** if you stay still. An odd number closes the shorter gap to
   you first, across or up and down, and then charges. An even one goes diagonally until it's in line
   with you. A negative one always closes the longer gap. Furniture stops only you.
@@ -152,6 +155,7 @@ These gaps apply to all of the above:
   another one.
 - The whole answer of a page that's set at home fits in 80 by 24. So does a report of up to 30 pages,
   and the widest working that four pages of huge numbers can lead to.
+- However a link cuts up a run of arrows and other keys, the dog goes where it was sent.
 - The keys, the margin, the report, where the question about quitting shows, and that every clearing's
   working is printed at the end. test/run.py clears a page in the built program, and quits.
   test/sums.py does so with `--sums`, and gives it a pipe, a device and a file of 200 MB.

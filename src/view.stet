@@ -5,11 +5,13 @@ import ./game { Game }
 import ./kitchen { Direction }
 import ./play_screen { columns, rows }
 import ./sheet { Sheet }
+import ./split_arrow
 
 const tick = 40ms
 
 // This runs again after every key or timer, so it changes the state only inside a handler.
 pub fn show(edit game: Game) {
+  late_arrow = split_arrow.intercept()
   ui.with_size((width, height) => {
     if width < columns or height < rows {
       if is_typed('q') { ui.quit() }
@@ -22,6 +24,7 @@ pub fn show(edit game: Game) {
     }
 
     handle_keys(edit game)
+    if late_arrow is some(direction) { game.steer(direction) }
     if ui.every("tick", tick) { game.tick() }
     ui.canvas((edit frame) => {
       var screen = current_screen(game)

@@ -57,6 +57,32 @@ test "a D that comes 200 ms after Esc is still a step right" {
   expect screen.game.chase.dog.tile == Tile { x: 10, y: 12 }
 }
 
+test "a split arrow takes the question away, even if it began in a window that was too small" {
+  var screen = Screen {}
+  _ = screen.after("q")
+  screen.session.resize(each((80, 24), (79, 24)))
+  _ = screen.after("\x1b[", 5)
+  screen.session.resize((80, 24))
+  expect screen.text().contains(question) and not screen.after("D", 1).contains(question)
+  expect screen.game.chase.dog.tile == Tile { x: 8, y: 12 }
+}
+
+test "the game's other keys work straight after the start of an arrow" {
+  game = each_unfinished_game()
+  key = each("q", "qy", " ", "?", "\r", "r")
+  var plain = Screen { game }, interrupted = Screen { game }
+  _ = interrupted.after(each("\x1b", "\x1b["))
+  expect interrupted.after(key) == plain.after(key) and interrupted.game == plain.game
+  expect interrupted.session.has_quit() == plain.session.has_quit()
+}
+
+test "any key in between, even one with no name, leaves the D a letter" {
+  var screen = Screen {}
+  between = each("x", "\x0c", "\x1b[99~", "\x1b[200~x\x1b[201~")
+  for part in ["\x1b[", between, "D"] { _ = screen.after(part, 5) }
+  expect screen.game.chase.dog.tile == Tile { x: 10, y: 12 }
+}
+
 // Which way the dog should go once `piece` has come, by itself, after the bytes in `earlier`.
 fn meant_direction(earlier: Str, piece: Str) -> Direction? {
   sent = earlier + piece
