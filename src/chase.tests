@@ -67,6 +67,23 @@ test "a number carries the first sign that it runs over into its next collision"
   expect chase.floor == [sign_at(:times, 2, 12)] and chase.pursuers[1].carried is none
 }
 
+test "a huge number that steps onto two signs takes − before ×, × before +, and then the upper" {
+  (taken, left) = each(
+    (sign_at(:minus, 6, 5), sign_at(:times, 3, 7)),
+    (sign_at(:minus, 3, 7), sign_at(:times, 6, 5)),
+    (sign_at(:times, 3, 7), sign_at(:plus, 6, 5)),
+    (sign_at(:minus, 6, 5), sign_at(:minus, 3, 7)),
+  )
+  var chase = Chase {
+    pursuers: [number_at(126, 3, 5), number_at(9, 18, 18)],
+    floor: each<List<Token>>([taken, left], [left, taken]),
+  }
+
+  chase.wait(23)
+  expect chase.pursuers[0].tile == Tile { x: 4, y: 6 }
+  expect chase.pursuers[0].carried == taken and chase.floor == [left]
+}
+
 test "a carrier that's run into from behind is still written first" {
   var chase = Chase {
     pursuers: [number_at(1, 0, 12), number_at(9, 4, 12)],
