@@ -119,8 +119,7 @@ fn Model.step(edit self, at: Int, dog: Spot) {
   @numbers[at].steps_at += pace(@numbers[at].value, @is_gentle)
   was = copy @numbers[at]
   var moved = was.stepped(dog)
-  if moved.sign is none
-      and @floor.find_where(loose => moved.tiles().has(loose.home)) is some(found) {
+  if moved.sign is none and @sign_to_take(moved.tiles()) is some(found) {
     moved.sign = @floor.remove(found)
   }
 
@@ -130,6 +129,20 @@ fn Model.step(edit self, at: Int, dog: Spot) {
     )
 
   if not must_queue { @numbers[at] = moved }
+}
+
+// Looks for each sign in turn, from the top row down.
+fn Model.sign_to_take(self, tiles: [Spot]) -> Size? {
+  for sign in [Sign.minus, :times, :plus] {
+    for y in 0..19 {
+      found = @floor.find_where(
+        loose => loose.sign == sign and loose.home.y == y and tiles.has(loose.home)
+      )
+      if found is not none { return found }
+    }
+  }
+
+  none
 }
 
 fn Model.touching_pair(self) -> (Int, Int)? {

@@ -3,7 +3,7 @@ import ./accounts
 import ./chase { Chase }
 import ./chasing { Pace }
 import ./kitchen { Area, Tile }
-import ./pursuer { Pursuer }
+import ./pursuer { Pursuer, Token }
 
 // Of two tiles in the middle, the left one counts.
 pub spec fn is_middle_of(block: Area, tile: Tile) -> Bool {
@@ -63,12 +63,21 @@ pub spec fn took_its_turn(was: Pursuer, now: Pursuer, chase: Chase) -> Bool {
     }
 }
 
-// A carrier keeps its sign. Any other number picks one up just if its step takes it onto one.
+// − is taken before ×, and × before +. Of two alike, the upper one is.
+spec fn is_taken_before(one: Token, other: Token) -> Bool {
+  if one.sign == other.sign { return one.home.y < other.home.y }
+  one.sign == :minus or other.sign == :plus
+}
+
+// A carrier keeps its sign. Any other number picks one up just if its step takes it onto one, and
+// leaves none there that it should have taken first.
 pub spec fn carries_what_it_ran_over(was: Pursuer, now: Pursuer, chase: Chase) -> Bool {
   if was.carried is not none { return now.carried == was.carried }
   ahead = chasing.body(was.number, next_tile(was, chase.dog.tile))
   if now.carried is some(token) {
-    chase.floor.has(token) and ahead.covers(token.home)
+    chase.floor.has(token) and ahead.covers(token.home) and every other in chase.floor {
+      not (ahead.covers(other.home) and is_taken_before(other, token))
+    }
   } else {
     every token in chase.floor { not ahead.covers(token.home) }
   }
