@@ -31,6 +31,8 @@ together, so one with Shift, Ctrl or Alt may be read as a letter there.
   corner, and is written first: a 3 that carries − into an 8 makes -5. If both carry a sign, the
   greater goes first. Between equal numbers, − beats ×, and × beats +. Numbers with no sign just
   queue. Zero vanishes.
+- **A huge number that steps onto two signs at once** takes − before ×, and × before +. Of two alike, it
+  takes the upper one. The other stays where it lies.
 - **A wrong sum isn't the end.** When nothing can merge, the homework sends in a correction.
 - **You have three lives a page.** A page earns a star for being cleared, one for no corrections and
   one for no bites.
@@ -101,8 +103,8 @@ tile is always the middle of its block, or the left one of two.
   and another with none is in its way. It never moves otherwise. In a tick with a merger or a
   correction, the proof is weaker: it would miss a skipped turn, or a mix-up between two equal numbers.
 - **Carrying.** On its turn, a number with no sign picks one up if it steps onto one, and not
-  otherwise. A carrier keeps its own. Which of two signs a number takes, and where an unused one goes
-  back to, are only tested.
+  otherwise. Of several, it takes − before ×, × before +, and then the upper one. A carrier keeps its
+  own. That the others stay where they lie, and where an unused one goes back to, are only tested.
 - **Size.** A number that's farther from zero is never quicker, with or without `--gentle`, and never
   smaller. The paces themselves are only tested.
 - **Gentle.** A one-digit number takes exactly five ticks (200 ms) longer over a step. No number is

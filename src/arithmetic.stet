@@ -1,8 +1,8 @@
 // What happens to two numbers when they collide. Numbers have no limit, so nothing overflows.
 import big { Integer }
 
-// `rank` settles whose sign is used when two equal numbers both carry one. Minus is highest, so
-// that twins cancel whenever one of them carries it.
+// `rank` settles whose sign is used when two equal numbers both carry one, and which of two signs a
+// number picks up. Minus is highest, so that twins cancel whenever one of them carries it.
 pub table Sign | symbol: Str | rank: Int {
   plus         | "+"         | 1
   times        | "×"         | 2

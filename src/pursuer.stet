@@ -90,13 +90,15 @@ pub fn Pursuer.step_toward(edit self, dog: Tile, pace: Pace) {
   @rest = chasing.ticks_per_step(@number, pace)
 }
 
-// Returns which of the signs on the floor it would pick up where it's standing.
+// Returns which of the signs on the floor it would pick up where it's standing. Of several, that's
+// the highest in rank, and then the upper one.
 pub fn Pursuer.sign_underfoot(self, floor: [Token]) -> Size? {
   claim if result is some(at) { at < floor.size }
 
   if @carried is not none { return none }
   body = @body()
-  floor.find_where(token => body.covers(token.home))
+  best = try floor.find_max_by(token => (body.covers(token.home), token.sign.rank, -token.home.y))
+  if body.covers(floor[best].home) { best } else { none }
 }
 
 pub fn Pursuer.pick_up(edit self, edit floor: List<Token>) {
