@@ -38,12 +38,15 @@ None.
 - With `--gentle`, "Gentle" is in the middle of the kitchen's top wall, and the last printed line ends in
   ` --gentle`.
 - Esc, then `[` or `O`, then `A`, `B`, `C` or `D`, with no other key between them, counts once as that
-  arrow, however long the gaps. A whole arrow within 50 ms of an Esc is Alt and that arrow, and does nothing.
+  arrow, however long the gaps. A whole arrow that comes within 50 ms of another Esc can't be told from
+  Alt and that arrow, and does nothing.
 - Of two keys that come before the dog is ready, the later one counts.
 - A number with two digits is two tiles wide. From 100 it's five wide and three tall, from 1,000 seven
   wide, and from 10,000 nine, where it stops growing.
 - A number that starts, appears or comes in too near a wall for its block is pushed into the kitchen, and
   chases from there. The tile for an answer or a twin is chosen before that push.
+- A trail's arrow is on its first tile that's clear of the number, and shows the step onto that tile. So a
+  huge number may take another step first, where its route turns under its own block.
 - Dots that go on to the dog, past where a wall stops a number, follow that number's rule. An arrow among
   them shows the number's next step.
 - Numbers with no sign wait for one another, even if they then block each other until the dog moves

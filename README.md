@@ -84,8 +84,8 @@ The last line that's printed has the options for the same homework, ready to pas
 ## What's proved
 
 The chase runs in ticks, 25 to a second. A number is dazed, and neither moves nor bites, just after it
-arrives as an answer or a twin, and after any bite. Distances count tiles across plus up or down. A number's
-tile is always the middle of its block, or the left one of two.
+arrives as an answer or a twin, and after any bite. Distances count tiles across plus up or down.
+A number's tile is always the middle of its block, or the left one of two.
 
 - **Sums.** Every sum is exact, however large its numbers. The sign's carrier is written first, two
   carriers follow the fixed rule, and the answer doesn't depend on which ran into which. Only numbers

@@ -1,5 +1,8 @@
 # Reviews
 
+Each review is of the commit that it names. The bug at a wall has since been fixed, and README.md and
+NOTES.md say what holds today.
+
 ## 2027-01-09, at a12f3a2
 
 One bug, which is a mild one. No wrong sum, lost working, panic or hang was found.
