@@ -1,3 +1,4 @@
+import ./kitchen { Tile }
 import ./pages { PageNumber }
 import ./player
 import ./written
@@ -248,4 +249,43 @@ test "a huge number at a wall doesn't stand idle beside the dog" {
   expect game.next_move("998001") == (1080, (x, y + 1))
   expect game.next_move("998001") == (1080, (x, y + 2)) and game.chase.lives == 3
   expect game.next_move("998001") == (1080, (x + 1, y + 2)) and game.chase.lives == 2
+}
+
+test "a carrier that touches two numbers merges with the one that's first in the page's answer" {
+  var game = Game.new(227, 9)
+  game.steer(:up)
+  game.wait(5000 / 40)
+  expect game.chase.working.is_empty()
+  expect game.chase.pursuers.any(each => "{each.number}" == "8" and each.carried?.sign == :minus)
+
+  game.wait(1)
+  expect game.chase.working.map(line => line.text()) == ["8 − 18 = -10"]
+  expect game.chase.pursuers.map(each => "{each.number}") == ["144", "-10"]
+  expect game.middle_of("-10") == (9, 11) and game.chase.lives == 3
+}
+
+test "a huge twin is pushed in by the wall, and chases from there" {
+  var game = set_at_home(["50+50"], seed: 28)
+  game.steer(:up)
+  expect game.time_until(now => not now.chase.working.is_empty()) == 4320
+  expect game.chase.working.map(line => line.text())
+    == ["50 − 50 = 0", "Correction: another 100", "Correction: another −"]
+  expect game.chase.floor.any(token => token.sign == :minus and token.home == Tile { x: 9, y: 12 })
+
+  entrance = Tile { x: 2, y: 4 }
+  expect game.chase.pursuers[1].tile == entrance
+  expect game.time_until(now => now.chase.pursuers[1].tile != entrance) == 6840 - 4320
+  expect game.chase.pursuers[1].tile == Tile { x: 3, y: 5 }
+}
+
+test "numbers with no sign may block one another for as long as the dog stays still" {
+  var game = Game.new(154, 9)
+  game.steer(:down)
+  game.wait(1920 / 40)
+  for _ in 0..=60_000 / 40 {
+    expect ["8", "136", "17"].map(number => game.middle_of(number)) == [(8, 3), (11, 3), (14, 4)]
+    game.tick()
+  }
+
+  expect game.phase is :running and game.chase.working.is_empty() and game.chase.lives == 3
 }

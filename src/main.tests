@@ -333,3 +333,14 @@ test "a bullet or a label isn't played as part of a sum" {
   advice = "it looks like a bullet or a label: remove that, or write a negative number as -7"
   expect Log.lines == [1, 3, 4].map(line => "list.txt:{line}: {advice}")
 }
+
+test "a bad file's mistakes are all that's reported, even if --page is wrong too" {
+  run_as_written()  // If the disk failed, that would rightly be the complaint.
+  Fs.files["bad.txt"] = "7 X 8\n7 x 8 = (56)\n((1)) + 2\n".bytes
+  Env.arguments = ["--sums", "bad.txt", "--page", "9"]
+  expect main() == 2 and Stdout.out.is_empty()
+  expect Log.lines == [
+    `bad.txt:1: "X" can't be used: only whole numbers, +, −, × and brackets can`,
+    "bad.txt:2: only the total, which is 56, can come after the =",
+  ]
+}

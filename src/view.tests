@@ -415,3 +415,41 @@ test "Gentle shows whenever the kitchen does, on the next page too" {
     expect text.contains(sight) and text.lines()[1] == gentle_wall
   }
 }
+
+test "a caption is centered over its answer, and not over the tile where the merger was" {
+  var screen = Screen { game: Game.new(3020, 5) }
+  expect not screen.after("\x1b[A", 6440 / 40).contains("45 × 5 = 225")
+  text = screen.after("", 1)
+  expect screen.game.chase.pursuers[1].tile == Tile { x: 11, y: 11 }
+  expect position_of("45 × 5 = 225", text) == (29, 11)
+}
+
+test "a school report of 30 pages has two columns" {
+  var screen = Screen { game: game.set_at_home(List.filled(30, "4-4"), seed: 37, number: 30) }
+  expect screen.after("\x1b[A", 500).contains("Good dog!")
+  report = screen.after("\r")
+  for (left, right) in [("Page  1  ☆☆☆", "Page 16  ☆☆☆"), ("Page 15  ☆☆☆", "Page 30  ★★★")] {
+    (column, row) = position_of(left, report)
+    expect position_of(right, report) == (column + 24, row)
+  }
+}
+
+test "a whole arrow that arrives together with an Esc does nothing" {
+  var screen = Screen {}
+  expect screen.after("\x1b\x1b[D", 5).contains("Have a think")
+  expect screen.game.chase.dog.tile == Tile { x: 9, y: 12 } and screen.game == Game.new(1, 1)
+}
+
+test "the game is in the middle of a large window" {
+  var screen = Screen { session: ui.Session.new((120, 40)) }
+  expect position_of("The Homework Is Hungry", screen.text()) == (20, 8)
+}
+
+// The column and the row where these words first start.
+fn position_of(words: Str, text: Str) -> (Int, Int) {
+  for row, line in text.lines() {
+    if line.cut_text(words) is (before, some(_)) { return (tui.display_width(before), row) }
+  }
+
+  panic("they aren't on the screen")
+}
