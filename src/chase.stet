@@ -1,15 +1,15 @@
 // The chase on one page. Time passes only in `tick`, and nothing in it is random.
 import big { Integer }
 import random { Rng }
-import ./accounts
 import ./arithmetic { Sign, Sum }
 import ./burst { Burst }
 import ./chasing { Pace }
 import ./dog { Dog }
 import ./kitchen { Direction, Tile }
-import ./movement
+import ./movement_spec
 import ./pages { Page }
 import ./pursuer { Pursuer, Token }
+import ./working_spec
 
 // A merger's answer needs a moment to gather itself, and so does the player.
 const daze_after_merger = 20
@@ -46,7 +46,7 @@ pub type Chase {
   pub readonly bursts: List<Burst> = [],
 }
   // The working is what really happened.
-  claim every method { accounts.explains(old self, self) }
+  claim every method { working_spec.explains(old self, self) }
   claim every method { @pace == old @pace }
   // Nothing takes a life but a tick, and nothing gives one back.
   claim every method except [tick] { @lives == old @lives }
@@ -165,7 +165,7 @@ pub fn Chase.tick(edit self) {
   claim if @lives < old @lives {
     any was in old @pursuers {
       was.daze <= 1 and any now in @pursuers {
-        movement.kept_its_rule(was, now, @dog.tile, @pace, stun: 45)
+        movement_spec.kept_its_rule(was, now, @dog.tile, @pace, stun: 45)
           and now.body().covers(@dog.tile)
       }
     }
@@ -182,12 +182,16 @@ pub fn Chase.tick(edit self) {
   // Every number chases the dog's tile by its own rule, and at its own pace. A bite stops them all
   // for 45 ticks, which is 1.8 s.
   claim if old @lives > 0 {
-    movement.all_kept_their_rules(old self, self, stun: if @lives < old @lives { 45 } else { 0 })
+    movement_spec.all_kept_their_rules(
+      old self,
+      self,
+      stun: if @lives < old @lives { 45 } else { 0 },
+    )
   }
 
   // A number does move when its turn comes, unless another is in its way.
   claim if old @lives > 0 and @working.size == old @working.size {
-    movement.none_dawdled(old self, self, stun: if @lives < old @lives { 45 } else { 0 })
+    movement_spec.none_dawdled(old self, self, stun: if @lives < old @lives { 45 } else { 0 })
   }
 
   // Once the dog has been eaten or the page is cleared, nothing moves.
@@ -198,14 +202,17 @@ pub fn Chase.tick(edit self) {
   @dog.tick()
   @move_numbers()
   @correct()
-  prove movement.all_kept_their_rules(old self, self, stun: 0)
-  prove if @working.size == old @working.size { movement.none_dawdled(old self, self, stun: 0) }
+  prove movement_spec.all_kept_their_rules(old self, self, stun: 0)
+  prove if @working.size == old @working.size {
+    movement_spec.none_dawdled(old self, self, stun: 0)
+  }
+
   spec unbitten = self
   if @pursuers.any(each => each.can_bite(@dog.tile)) {
     @lives -= 1
     @bursts.push(Burst { cause: :bite, tile: @dog.tile })
     for edit each in @pursuers { each.stun(daze_after_bite) }
-    proof movement.a_bite_only_dazes(old self, unbitten, self, daze_after_bite)
+    proof movement_spec.a_bite_only_dazes(old self, unbitten, self, daze_after_bite)
   }
 }
 
@@ -215,33 +222,37 @@ fn Chase.move_numbers(edit self) {
   claim @dog == old @dog
   claim if is_settled(old @pursuers) { is_settled(@pursuers) }
   claim if only_carriers_overlap(old @pursuers) { only_carriers_overlap(@pursuers) }
-  claim movement.all_kept_their_rules(old self, self, stun: 0)
-  claim if @working.size == old @working.size { movement.none_dawdled(old self, self, stun: 0) }
+  claim movement_spec.all_kept_their_rules(old self, self, stun: 0)
+  claim if @working.size == old @working.size {
+    movement_spec.none_dawdled(old self, self, stun: 0)
+  }
 
   for edit each in @pursuers { each.count_down() }
   prove every at, was in old @pursuers {
-    if movement.is_due(was) {
-      movement.awaits_its_turn(was, @pursuers[at])
+    if movement_spec.is_due(was) {
+      movement_spec.awaits_its_turn(was, @pursuers[at])
     } else {
-      movement.kept_its_rule(was, @pursuers[at], @dog.tile, @pace, stun: 0)
+      movement_spec.kept_its_rule(was, @pursuers[at], @dog.tile, @pace, stun: 0)
     }
   }
 
   // Mergers reorder the list, so each turn looks afresh for a number that hasn't had its own.
   while @pursuers.find_where(each => each.is_ready_to_step()) is some(mover) {
     decreases turns_left(@pursuers)
-    invariant movement.all_kept_their_rules_so_far(old self, self)
-    invariant if @working.size == old @working.size { movement.none_dawdled_so_far(old self, self) }
+    invariant movement_spec.all_kept_their_rules_so_far(old self, self)
+    invariant if @working.size == old @working.size {
+      movement_spec.none_dawdled_so_far(old self, self)
+    }
 
     @take_turn(mover)
     spec turns = turns_left(@pursuers)
     while find_collision(@pursuers) is some((a, b)) {
       decreases @pursuers.size
       invariant turns_left(@pursuers) <= turns
-      invariant @dog == old @dog and accounts.explains(old self, self)
-      invariant movement.all_kept_their_rules_so_far(old self, self)
+      invariant @dog == old @dog and working_spec.explains(old self, self)
+      invariant movement_spec.all_kept_their_rules_so_far(old self, self)
       invariant if @working.size == old @working.size {
-        movement.none_dawdled_so_far(old self, self)
+        movement_spec.none_dawdled_so_far(old self, self)
       }
 
       @collide(a, b)
@@ -253,8 +264,8 @@ fn Chase.take_turn(edit self, mover: Size) {
   require mover < @pursuers.size
   claim @dog == old @dog and @working == old @working
   claim @pursuers == (old @pursuers).with_item_at(mover, @pursuers[mover])
-  claim movement.took_its_turn(old @pursuers[mover], @pursuers[mover], old self)
-  claim movement.carries_what_it_ran_over(old @pursuers[mover], @pursuers[mover], old self)
+  claim movement_spec.took_its_turn(old @pursuers[mover], @pursuers[mover], old self)
+  claim movement_spec.carries_what_it_ran_over(old @pursuers[mover], @pursuers[mover], old self)
   claim if only_carriers_overlap(old @pursuers) { only_carriers_overlap(@pursuers) }
 
   var moved = copy @pursuers[mover]  // The step is only kept if nothing is in the way.
@@ -344,7 +355,7 @@ fn Chase.collide(edit self, a: Size, b: Size) {
   claim @dog == old @dog and @working.size == old @working.size + 1
   claim @pursuers.size < old @pursuers.size and turns_left(@pursuers) <= turns_left(old @pursuers)
   claim every now in @pursuers {
-    (old @pursuers).has(now) or movement.has_just_arrived(now, old self, self)
+    (old @pursuers).has(now) or movement_spec.has_just_arrived(now, old self, self)
   }
 
   later = @pursuers.remove(b)
@@ -365,11 +376,11 @@ fn Chase.collide(edit self, a: Size, b: Size) {
   @bursts.push(Burst { cause: :merger(sum), tile })
   @working.push(:merger(sum))
   spec line = @working[@working.size - 1]
-  prove every item: accounts.Item {
-    accounts.in_kitchen(self, item)
-      == accounts.in_kitchen(old self, item)
-        + accounts.brought(line, item)
-        - accounts.used(line, item)
+  prove every item: working_spec.Item {
+    working_spec.in_kitchen(self, item)
+      == working_spec.in_kitchen(old self, item)
+        + working_spec.brought(line, item)
+        - working_spec.used(line, item)
   }
 }
 
@@ -403,14 +414,14 @@ fn Chase.correct(edit self) {
   claim if are_apart(old @pursuers) { are_apart(@pursuers) }
   claim if @working.size == old @working.size { @pursuers == old @pursuers }
   claim every now in @pursuers {
-    (old @pursuers).has(now) or movement.has_just_arrived(now, old self, self)
+    (old @pursuers).has(now) or movement_spec.has_just_arrived(now, old self, self)
   }
 
   // A lone number is sent all that it needs to cancel: its equal, and a minus somewhere.
   claim if old @pursuers.size == 1 {
     @pursuers.size == 2
       and @pursuers[0].number == @pursuers[1].number
-      and accounts.in_kitchen(self, :sign(:minus)) > 0
+      and working_spec.in_kitchen(self, :sign(:minus)) > 0
   }
 
   // A twin is never an ambush. It comes in far away, and waits for 40 ticks, which is 1.6 s.

@@ -1,7 +1,7 @@
 // How a number chases: which way it goes, how quickly, and how much room it takes up.
 import big { Integer }
 import ./kitchen { Area, Tile }
-import ./movement
+import ./movement_spec
 
 // `who` and `how` are shown beside the kitchen.
 //
@@ -139,7 +139,7 @@ spec fn width_of(size: Int) -> Int {
 
 // Whether a number's block fits between the walls with its middle on this tile.
 spec fn can_reach(number: Integer, tile: Tile) -> Bool {
-  movement.is_middle_of(body(number, tile), tile)
+  movement_spec.is_middle_of(body(number, tile), tile)
 }
 
 // The nearest tile to `wanted` that the middle of a number's block can reach.

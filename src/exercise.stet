@@ -1,7 +1,7 @@
 // An exercise is a sum that comes to zero, such as 3 + 4 − 7. A page scatters its exercises'
 // numbers and signs around the kitchen, so it always has an answer.
 import ./arithmetic { Sign, Sum }
-import ./tally
+import ./cancelling_spec
 import ./term { Term }
 
 pub type Exercise { term: Term }
@@ -36,5 +36,5 @@ pub fn Exercise.signs(self) -> List<Sign> { @answer().map(sum => sum.sign) }
 pub fn Exercise.answer(self) -> List<Sum> { @term.steps() }
 
 pub proof fn answer_cancels(exercise: Exercise) {
-  claim tally.cancels(exercise.numbers(), exercise.signs(), exercise.answer())
+  claim cancelling_spec.cancels(exercise.numbers(), exercise.signs(), exercise.answer())
 }

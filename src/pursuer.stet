@@ -3,7 +3,7 @@ import big { Integer }
 import ./arithmetic { Operand, Sign }
 import ./chasing { Pace, Rule }
 import ./kitchen { Area, Tile }
-import ./movement
+import ./movement_spec
 
 // A sign, and the tile that it lies on whenever nobody is carrying it.
 pub data Token { sign: Sign, home: Tile }
@@ -21,7 +21,7 @@ pub type Pursuer {
   // A zero vanishes, and never chases.
   claim @number.value() != 0
   // It chases from the middle of the block that's seen, or from the left tile of two.
-  claim movement.is_middle_of(@body(), @tile)
+  claim movement_spec.is_middle_of(@body(), @tile)
   // A pursuer keeps its number, and the first sign that it picks up, until it merges.
   claim every method {
     @number == old @number and (old @carried is none or @carried == old @carried)
@@ -75,10 +75,10 @@ pub fn Pursuer.can_bite(self, dog: Tile) -> Bool { @daze == 0 and @body().covers
 pub fn Pursuer.skip_turn(edit self, pace: Pace) { @rest = chasing.ticks_per_step(@number, pace) }
 
 pub fn Pursuer.step_toward(edit self, dog: Tile, pace: Pace) {
-  claim @tile == movement.next_tile(old self, dog)
+  claim @tile == movement_spec.next_tile(old self, dog)
 
   // The whole block takes the step, and it only stands still once it has reached the dog.
-  claim movement.has_shifted(
+  claim movement_spec.has_shifted(
     (old self).body(),
     @body(),
     @tile.x - old @tile.x,

@@ -1,7 +1,7 @@
 // A sum as a tree, such as 2 + 3 × 4. Each sign is a step, which is worked after both of its sides.
 import big { Integer }
 import ./arithmetic { Sign, Sum, exact }
-import ./tally
+import ./cancelling_spec
 
 pub type Term = number(Int) | step(left: Term, sign: Sign, right: Term)
 
@@ -53,16 +53,16 @@ pub fn Term.has_zero(self) -> Bool {
 
 // In the order that they're worked, which is left side first.
 pub fn Term.steps(self) -> List<Sum> {
-  claim tally.can_be_worked(@in_order_of_use(), result)
-  claim tally.leaves_only(@value(), @in_order_of_use(), result)
+  claim cancelling_spec.can_be_worked(@in_order_of_use(), result)
+  claim cancelling_spec.leaves_only(@value(), @in_order_of_use(), result)
   claim if @has_no_early_zero() {
-    every sum in result { tally.uses(sum, 0) == 0 }
+    every sum in result { cancelling_spec.uses(sum, 0) == 0 }
   }
 
   :step(left, sign, right) = self else return []
   last = Sum.new(Integer.from_int(left.total()), sign, Integer.from_int(right.total()))
   (left_steps, right_steps) = (left.steps(), right.steps())
-  proof tally.sides_join(
+  proof cancelling_spec.sides_join(
     left.in_order_of_use(),
     left_steps,
     right.in_order_of_use(),

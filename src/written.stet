@@ -1,9 +1,9 @@
 // Turns a sum that was written at home, such as "2 + 3 x 4 = 14", into a page.
 import scan { Scanner }
 import ./arithmetic { Sign }
+import ./cancelling_spec
 import ./exercise { Exercise }
 import ./pages { Page }
-import ./tally
 import ./term { Term }
 
 pub const max_characters = 60
@@ -21,7 +21,7 @@ pub fn read_page(line: Str) -> Page {
 
   // The answer that the player is shown uses up just what's put in the kitchen.
   claim if succeeds {
-    tally.cancels(result.numbers(), result.signs(), result.answer())
+    cancelling_spec.cancels(result.numbers(), result.signs(), result.answer())
   }
 
   trimmed = line.trim().replace("\t", " ")

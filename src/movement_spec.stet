@@ -1,9 +1,9 @@
 // What it means for the numbers to follow their rules through one tick. Only claims use this.
-import ./accounts
 import ./chase { Chase }
 import ./chasing { Pace }
 import ./kitchen { Area, Tile }
 import ./pursuer { Pursuer, Token }
+import ./working_spec
 
 // Of two tiles in the middle, the left one counts.
 pub spec fn is_middle_of(block: Area, tile: Tile) -> Bool {
@@ -88,12 +88,16 @@ pub spec fn missed_its_step(was: Pursuer, now: Pursuer, dog: Tile) -> Bool {
   is_due(was) and now.tile != next_tile(was, dog)
 }
 
+// An answer is dazed for 0.8 s, and a twin for longer. This doesn't use the chase's own constants,
+// so that a slip in one of those is caught.
+const least_daze_on_arrival = 20  // ticks
+
 // Whether a line that was written since `before` brought it in, and it has yet to wake.
 pub spec fn has_just_arrived(now: Pursuer, before: Chase, after: Chase) -> Bool {
-  now.daze >= 20
+  now.daze >= least_daze_on_arrival
     and now.rest == chasing.ticks_per_step(now.number, before.pace)
     and any at in before.working.size..after.working.size {
-      accounts.brought(after.working[at], :number(now.number.value())) > 0
+      working_spec.brought(after.working[at], :number(now.number.value())) > 0
     }
 }
 
