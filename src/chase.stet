@@ -9,6 +9,7 @@ import ./kitchen { Direction, Tile }
 import ./movement_spec
 import ./pages { Page }
 import ./pursuer { Pursuer, Token }
+import ./working_line { WorkingLine }
 import ./working_spec
 
 // A merger's answer needs a moment to gather itself, and so does the player.
@@ -24,24 +25,13 @@ pub const max_lives = 3
 
 type Lives = Int where 0 <= it <= max_lives
 
-// A line of the working: a merger, or a correction that the homework sent in.
-pub type Line = merger(Sum) | extra_twin(Integer) | extra_minus
-
-pub fn Line.text(self) -> Text {
-  match self {
-    :merger(sum) => sum.text()
-    :extra_twin(number) => "Correction: another {number}"
-    :extra_minus => "Correction: another −"
-  }
-}
-
 pub type Chase {
   pub readonly pace: Pace = :usual,
   pub readonly dog: Dog = Dog.new(),
   pub readonly pursuers: List<Pursuer>,
   // The signs that nobody is carrying.
   pub readonly floor: List<Token>,
-  pub readonly working: List<Line> = [],
+  pub readonly working: List<WorkingLine> = [],
   pub readonly lives: Lives = max_lives,
   pub readonly bursts: List<Burst> = [],
 }

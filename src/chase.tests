@@ -27,7 +27,9 @@ fn Chase.sums(self) -> List<Text> {
 
 fn Chase.numbers(self) -> List<Text> { @pursuers.map(each => "{each.number}") }
 
-pub fn with_working(start: Chase, working: List<Line>) -> Chase { Chase { ..start, working } }
+pub fn with_working(start: Chase, working: List<WorkingLine>) -> Chase {
+  Chase { ..start, working }
+}
 
 // In these tests the dog sits on the mat, at (9, 12).
 

@@ -1,15 +1,16 @@
 // The whole homework: which page is out, and how the earlier ones went.
 import random
-import ./chase { Chase, Line }
+import ./chase { Chase }
 import ./chasing { Pace }
 import ./homework { Homework }
 import ./kitchen { Direction }
 import ./pages { Page }
+import ./working_line { WorkingLine }
 
 pub const stars_per_page = 3
 
 // A page that was cleared.
-pub data Marked { number: Int, title: Text, working: List<Line>, was_bitten: Bool }
+pub data Marked { number: Int, title: Text, working: List<WorkingLine>, was_bitten: Bool }
 
 pub fn Marked.was_corrected(self) -> Bool { @working.any(line => line is not :merger(_)) }
 

@@ -15,7 +15,7 @@ fn Game.clear_page(edit self) {
 }
 
 // For tests of the screen, since real play seldom fills the margin.
-pub fn with_working(start: Game, working: List<Line>) -> Game {
+pub fn with_working(start: Game, working: List<WorkingLine>) -> Game {
   Game { ..start, chase: chase.with_working(start.chase, working) }
 }
 

@@ -1,10 +1,11 @@
 // The screen during a chase: the kitchen, with the rules and the working beside it.
 import extra/tui { Frame, Run, Style }
 import ./arithmetic { Sum }
-import ./chase { Line }
+import ./chase
 import ./chasing { Pace, Rule }
 import ./game { Game, Phase }
 import ./scene
+import ./working_line { WorkingLine }
 
 pub const columns = 80
 pub const rows = 24
@@ -98,7 +99,7 @@ fn draw_rules(edit frame: Frame) {
   draw_in_margin(edit frame, 8, [Run { text: merger }, Run { text: tie }], 5)
 }
 
-fn draw_working(edit frame: Frame, working: [Line]) {
+fn draw_working(edit frame: Frame, working: [WorkingLine]) {
   frame.put(margin_left, 13, "Working", heading)
   goal = "Lure the numbers over signs and into each other, until they all cancel to zero. Don't get bitten!"
   paragraphs = if working.is_empty() {
@@ -110,7 +111,7 @@ fn draw_working(edit frame: Frame, working: [Line]) {
   draw_in_margin(edit frame, 14, paragraphs, 8)
 }
 
-fn line_style(line: Line) -> Style {
+fn line_style(line: WorkingLine) -> Style {
   match line {
     :merger(sum) => Style { color: if sum.answer.is_zero() { :green } else { :usual } }
     :extra_twin(_) | :extra_minus => Style { color: :red }

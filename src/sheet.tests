@@ -1,14 +1,14 @@
 import big { Integer }
 import ./arithmetic { Sign, Sum }
-import ./chase { Line }
+import ./working_line { WorkingLine }
 import ./written
 
-fn merger(left: Int, sign: Sign, right: Int) -> Line {
+fn merger(left: Int, sign: Sign, right: Int) -> WorkingLine {
   :merger(Sum.new(Integer.from_int(left), sign, Integer.from_int(right)))
 }
 
 test "the working is written in the order that it happened" {
-  lines: List<Line> = [
+  lines: List<WorkingLine> = [
     merger(3, :minus, 8),
     :extra_twin(Integer.from_int(-5)),
     :extra_minus,
@@ -37,10 +37,10 @@ test "a long working fits on the paper" {
 
 test "the remark says what cost a star" {
   (lines, was_bitten, expected) = each(
-    (List<Line>(), false, "★★★  Full marks. Good dog!"),
-    (List<Line>(), true, "★★☆  Right, but why the tooth marks?"),
-    (List.filled(1, Line.extra_minus), false, "★★☆  Neat, but it needed correcting."),
-    (List.filled(1, Line.extra_minus), true, "★☆☆  Corrected and chewed. See me."),
+    (List<WorkingLine>(), false, "★★★  Full marks. Good dog!"),
+    (List<WorkingLine>(), true, "★★☆  Right, but why the tooth marks?"),
+    (List.filled(1, WorkingLine.extra_minus), false, "★★☆  Neat, but it needed correcting."),
+    (List.filled(1, WorkingLine.extra_minus), true, "★☆☆  Corrected and chewed. See me."),
   )
   expect working(Marked { number: 1, title: "", working: lines, was_bitten }).remarks == [expected]
 }
@@ -68,9 +68,9 @@ test "the report shows every page that was set at home" {
 }
 
 test "the paper widens for a page that was cleared the long way" {
-  (huge, minus) = (Integer.from_int(979_903_989_801), Line.extra_minus)
+  (huge, minus) = (Integer.from_int(979_903_989_801), WorkingLine.extra_minus)
   square = Sum.new(huge, :times, huge)
-  lines: List<Line> = [
+  lines: List<WorkingLine> = [
     merger(1, :minus, 1),
     merger(9999, :times, 99),
     merger(989_901, :times, 989_901),
@@ -96,16 +96,21 @@ test "the paper widens for a page that was cleared the long way" {
 }
 
 // Calls `check` with the working of every way that these could be cleared, on paper.
-fn each_clearing(numbers: [Integer], signs: [Sign], lines: [Line], check: fn([Line])) {
+fn each_clearing(
+  numbers: [Integer],
+  signs: [Sign],
+  lines: [WorkingLine],
+  check: fn([WorkingLine]),
+) {
   if numbers.is_empty() { return check(lines) }
   if numbers.size == 1 {
-    (twins, noted) = (numbers + numbers, lines + [Line.extra_twin(numbers[0])])
+    (twins, noted) = (numbers + numbers, lines + [WorkingLine.extra_twin(numbers[0])])
     if signs.has(:minus) { return each_clearing(twins, signs, noted, check) }
-    return each_clearing(twins, signs + [Sign.minus], noted + [Line.extra_minus], check)
+    return each_clearing(twins, signs + [Sign.minus], noted + [WorkingLine.extra_minus], check)
   }
 
   if signs.is_empty() {
-    return each_clearing(numbers, [Sign.minus], lines + [Line.extra_minus], check)
+    return each_clearing(numbers, [Sign.minus], lines + [WorkingLine.extra_minus], check)
   }
 
   for carrier, left in numbers {
@@ -116,7 +121,12 @@ fn each_clearing(numbers: [Integer], signs: [Sign], lines: [Line], check: fn([Li
         sum = Sum.new(left, sign, right)
         var rest = others[..other] + others[other + 1..]
         if not sum.answer.is_zero() { rest.push(sum.answer) }
-        each_clearing(rest, signs[..used] + signs[used + 1..], lines + [Line.merger(sum)], check)
+        each_clearing(
+          rest,
+          signs[..used] + signs[used + 1..],
+          lines + [WorkingLine.merger(sum)],
+          check,
+        )
       }
     }
   }
@@ -131,7 +141,7 @@ test "the worst workings of the worst pages fit in 80 columns" {
       "-999 x 1001 + 9999 - 9999",
     )
   )
-  var widest = List<Line>(), longest = List<Line>(), width = 0
+  var widest = List<WorkingLine>(), longest = List<WorkingLine>(), width = 0
   each_clearing(page.numbers().map(n => Integer.from_int(n)), page.signs(), [], lines => {
     if lines.size > longest.size { longest = copy lines }
     for line in lines {

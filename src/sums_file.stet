@@ -41,10 +41,10 @@ table Problem | message: Text {
   too_many    | "it has more than {max_pages} sums"
 }
 
-data Line { number: Int, text: Text = "" }
+data FileLine { number: Int, text: Text = "" }
 
 // The file is read a chunk at a time, and little of it is kept, so that its size doesn't matter.
-fn read_page_lines(path: Path) -> List<Line> {
+fn read_page_lines(path: Path) -> List<FileLine> {
   file = io.open(path)
   if file.stat().kind is not :file { fail Problem.not_a_file }  // A pipe or a device may never end.
 
@@ -55,8 +55,8 @@ fn read_page_lines(path: Path) -> List<Line> {
 
 type Splitter {
   // The lines so far that are neither blank nor comments.
-  page_lines: List<Line> = [],
-  current: Line = Line { number: 1 },
+  page_lines: List<FileLine> = [],
+  current: FileLine = FileLine { number: 1 },
   // The start of a character that was cut in two by a chunk's end.
   partial: List<u8> = [],
 }
@@ -76,13 +76,13 @@ fn Splitter.end_line(edit self) {
   text = @current.text.trim()
   if not (text.is_empty() or text.starts_with("#")) {
     if @page_lines.size == max_pages { fail Problem.too_many }
-    @page_lines.push(Line { number: @current.number, text })
+    @page_lines.push(FileLine { number: @current.number, text })
   }
 
-  @current = Line { number: @current.number + 1 }
+  @current = FileLine { number: @current.number + 1 }
 }
 
-fn Splitter.finish(edit self) -> List<Line> {
+fn Splitter.finish(edit self) -> List<FileLine> {
   if not @partial.is_empty() { fail Problem.not_utf8 }
   @end_line()
   if @page_lines.is_empty() { fail Problem.no_pages }

@@ -64,16 +64,16 @@ test "it doesn't matter where the chunks end" (choices: List<u8>, chunk_size: u8
   var splitter = Splitter {}
   for chunk in text.bytes.chunks(1 + Int(chunk_size)) { splitter.add(chunk) }
 
-  var expected = List<Line>()
+  var expected = List<FileLine>()
   for at, line in text.lines() {
     if line.is_blank() or line.trim().starts_with("#") { continue }
-    expected.push(Line { number: at + 1, text: line.trim() })
+    expected.push(FileLine { number: at + 1, text: line.trim() })
   }
 
   expect splitter.finish().map(line => gist(line)) == expected.map(line => gist(line))
 }
 
 // All that matters about a line that's too long is its number.
-fn gist(line: Line) -> Line {
-  if line.text.char_count() > 60 { Line { number: line.number } } else { line }
+fn gist(line: FileLine) -> FileLine {
+  if line.text.char_count() > 60 { FileLine { number: line.number } } else { line }
 }

@@ -1,6 +1,7 @@
 // What it means for the working to be what really happened. Only claims use this.
 import ./arithmetic { Sign }
-import ./chase { Chase, Line }
+import ./chase { Chase }
+import ./working_line { WorkingLine }
 
 // Something that a kitchen can hold several of.
 pub spec type Item = number(Int) | sign(Sign)
@@ -31,16 +32,16 @@ pub spec fn in_kitchen(chase: Chase, item: Item) -> Int {
 }
 
 // How many there should be, once the working has grown from the one in `before` to this.
-spec fn on_paper(before: Chase, working: [Line], item: Item) -> Int {
+spec fn on_paper(before: Chase, working: [WorkingLine], item: Item) -> Int {
   in_kitchen(before, item) + net_gain(working, item) - net_gain(before.working, item)
 }
 
-spec fn net_gain(working: [Line], item: Item) -> Int {
+spec fn net_gain(working: [WorkingLine], item: Item) -> Int {
   working.sum(line => brought(line, item) - used(line, item))
 }
 
 // How many of this item a line takes away.
-pub spec fn used(line: Line, item: Item) -> Int {
+pub spec fn used(line: WorkingLine, item: Item) -> Int {
   :merger(sum) = line else return 0
   match item {
     :number(n) => one_if(sum.left.value() == n) + one_if(sum.right.value() == n)
@@ -49,7 +50,7 @@ pub spec fn used(line: Line, item: Item) -> Int {
 }
 
 // How many of this item a line brings in. An answer of zero brings nothing.
-pub spec fn brought(line: Line, item: Item) -> Int {
+pub spec fn brought(line: WorkingLine, item: Item) -> Int {
   match line {
     :merger(sum) => one_if(item is :number(n) and n == sum.answer.value() and n != 0)
     :extra_twin(twin) => one_if(item is :number(n) and n == twin.value())
