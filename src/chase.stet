@@ -6,9 +6,11 @@ import ./burst { Burst }
 import ./chasing { Pace }
 import ./dog { Dog }
 import ./kitchen { Direction, Tile }
-import ./movement_spec
+import ./merging_spec { has_something_to_merge, is_merger, is_settled, must_merge }
+import ./movement_spec { all_kept_their_rules, differs_only_in_bursts, none_dawdled, turns_left }
 import ./pages { Page }
 import ./pursuer { Pursuer, Token }
+import ./room_spec { are_apart, is_nearest_with_room, only_carriers_overlap }
 import ./working_line { WorkingLine }
 import ./working_spec
 
@@ -98,54 +100,12 @@ pub fn Chase.is_lost(self) -> Bool { @lives == 0 }
 
 pub fn Chase.steer(edit self, direction: Direction) { @dog.steer(direction) }
 
-spec fn Chase.has_something_to_merge(self) -> Bool {
-  @pursuers.size >= 2 and (@floor.size > 0 or any each in @pursuers { each.carried is not none })
-}
-
-spec fn must_merge(a: Pursuer, b: Pursuer) -> Bool {
-  (a.carried is not none or b.carried is not none) and a.touches(b)
-}
-
-// Whether no carrier is touching another number.
-spec fn is_settled(pursuers: [Pursuer]) -> Bool {
-  every b in 0..pursuers.size {
-    every a in 0..b { not must_merge(pursuers[a], pursuers[b]) }
-  }
-}
-
-// Whether no number is on top of another.
-spec fn are_apart(pursuers: [Pursuer]) -> Bool {
-  every b in 0..pursuers.size {
-    every a in 0..b { not pursuers[a].overlaps(pursuers[b]) }
-  }
-}
-
-// Part of the way through a tick, a carrier may be on top of a number that it's about to merge
-// with.
-spec fn only_carriers_overlap(pursuers: [Pursuer]) -> Bool {
-  every b in 0..pursuers.size {
-    every a in 0..b {
-      if pursuers[a].overlaps(pursuers[b]) {
-        pursuers[a].carried is not none or pursuers[b].carried is not none
-      }
-    }
-  }
-}
-
-pub spec fn Chase.differs_only_in_bursts(self, other: Chase) -> Bool {
-  @dog == other.dog
-    and @pursuers == other.pursuers
-    and @floor == other.floor
-    and @working == other.working
-    and @lives == other.lives
-}
-
 pub fn Chase.tick(edit self) {
   // The game never freezes in a tick.
   claim terminates
 
   // Play never reaches a dead end.
-  claim old @lives == 0 or @pursuers.is_empty() or @has_something_to_merge()
+  claim old @lives == 0 or @pursuers.is_empty() or has_something_to_merge(self)
 
   // The dog loses one life at a time, and only to a number that's touching it.
   claim @lives == old @lives
@@ -172,31 +132,24 @@ pub fn Chase.tick(edit self) {
   // Every number chases the dog's tile by its own rule, and at its own pace. A bite stops them all
   // for 45 ticks, which is 1.8 s.
   claim if old @lives > 0 {
-    movement_spec.all_kept_their_rules(
-      old self,
-      self,
-      stun: if @lives < old @lives { 45 } else { 0 },
-    )
+    all_kept_their_rules(old self, self, stun: if @lives < old @lives { 45 } else { 0 })
   }
 
   // A number does move when its turn comes, unless another is in its way.
   claim if old @lives > 0 and @working.size == old @working.size {
-    movement_spec.none_dawdled(old self, self, stun: if @lives < old @lives { 45 } else { 0 })
+    none_dawdled(old self, self, stun: if @lives < old @lives { 45 } else { 0 })
   }
 
   // Once the dog has been eaten or the page is cleared, nothing moves.
-  claim if old @lives == 0 or old @pursuers.is_empty() { @differs_only_in_bursts(old self) }
+  claim if old @lives == 0 or old @pursuers.is_empty() { differs_only_in_bursts(old self, self) }
 
   burst.fade(edit @bursts)
   if @is_lost() or @is_cleared() { return }
   @dog.tick()
   @move_numbers()
   @correct()
-  prove movement_spec.all_kept_their_rules(old self, self, stun: 0)
-  prove if @working.size == old @working.size {
-    movement_spec.none_dawdled(old self, self, stun: 0)
-  }
-
+  prove all_kept_their_rules(old self, self, stun: 0)
+  prove if @working.size == old @working.size { none_dawdled(old self, self, stun: 0) }
   spec unbitten = self
   if @pursuers.any(each => each.can_bite(@dog.tile)) {
     @lives -= 1
@@ -206,16 +159,12 @@ pub fn Chase.tick(edit self) {
   }
 }
 
-spec fn turns_left(pursuers: [Pursuer]) -> Int { pursuers.count(each => each.is_ready_to_step()) }
-
 fn Chase.move_numbers(edit self) {
   claim @dog == old @dog
   claim if is_settled(old @pursuers) { is_settled(@pursuers) }
   claim if only_carriers_overlap(old @pursuers) { only_carriers_overlap(@pursuers) }
-  claim movement_spec.all_kept_their_rules(old self, self, stun: 0)
-  claim if @working.size == old @working.size {
-    movement_spec.none_dawdled(old self, self, stun: 0)
-  }
+  claim all_kept_their_rules(old self, self, stun: 0)
+  claim if @working.size == old @working.size { none_dawdled(old self, self, stun: 0) }
 
   for edit each in @pursuers { each.count_down() }
   prove every at, was in old @pursuers {
@@ -298,39 +247,6 @@ fn find_collision(pursuers: [Pursuer]) -> (Size, Size)? {
   none
 }
 
-// These two say what `has_room` and `chasing.distance` should, so that a slip in either is caught.
-spec fn fits(answer: Integer, tile: Tile, others: [Pursuer]) -> Bool {
-  every other in others {
-    if other.carried is none { not chasing.body(answer, tile).overlaps(other.body()) }
-  }
-}
-
-spec fn steps_between(a: Tile, b: Tile) -> Int {
-  max(a.x - b.x, b.x - a.x) + max(a.y - b.y, b.y - a.y)
-}
-
-// Whether the answer has room on `tile`, and on no tile that's nearer to `wanted`.
-spec fn is_nearest_with_room(answer: Integer, tile: Tile, wanted: Tile, others: [Pursuer]) -> Bool {
-  fits(answer, tile, others) and every rival: Tile {
-    if fits(answer, rival, others) { steps_between(tile, wanted) <= steps_between(rival, wanted) }
-  }
-}
-
-// Whether `first` carried its sign into `second`, and any answer is the last of those `remaining`.
-spec fn is_merger(sum: Sum, first: Pursuer, second: Pursuer, remaining: [Pursuer]) -> Bool {
-  arithmetic.merge(first.operand(), second.operand()) == sum
-    and sum.left == first.number
-    and first.carried?.sign == sum.sign
-    and (sum.answer.value() == 0
-      or (remaining.last() is some(answer)
-        and answer.number == sum.answer
-        and answer.carried is none
-        and any place: Tile {
-          answer.body() == chasing.body(sum.answer, place)
-            and is_nearest_with_room(sum.answer, place, first.tile, remaining[..remaining.size - 1])
-        }))
-}
-
 fn Chase.collide(edit self, a: Size, b: Size) {
   require a < b < @pursuers.size
   proved require must_merge(@pursuers[a], @pursuers[b])
@@ -396,9 +312,9 @@ fn tile_for_answer(answer: Integer, wanted: Tile, others: [Pursuer], dog: Tile) 
 // merger uses up a sign, and only minus signs are ever added, so the page does come to an end.
 fn Chase.correct(edit self) {
   // A correction costs a star, so it never comes while the player has a merger left to try.
-  claim if old @pursuers.is_empty() or (old self).has_something_to_merge() { self == old self }
+  claim if old @pursuers.is_empty() or has_something_to_merge(old self) { self == old self }
 
-  claim @pursuers.is_empty() or @has_something_to_merge()
+  claim @pursuers.is_empty() or has_something_to_merge(self)
   claim @dog == old @dog
   claim if is_settled(old @pursuers) { is_settled(@pursuers) }
   claim if are_apart(old @pursuers) { are_apart(@pursuers) }

@@ -4,6 +4,7 @@ import ./chase { Chase }
 import ./chasing { Pace }
 import ./homework { Homework }
 import ./kitchen { Direction }
+import ./movement_spec { differs_only_in_bursts }
 import ./pages { Page }
 import ./working_line { WorkingLine }
 
@@ -154,7 +155,7 @@ pub fn Game.tick(edit self) {
 
   // The question stays, and meanwhile nothing moves and nothing is lost. Only bursts may fade.
   claim if old @is_asking_to_quit {
-    self == Game { ..old self, chase: @chase } and @chase.differs_only_in_bursts(old @chase)
+    self == Game { ..old self, chase: @chase } and differs_only_in_bursts(old @chase, @chase)
   }
 
   if @phase is :waiting | :paused { return }

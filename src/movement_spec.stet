@@ -122,6 +122,20 @@ pub spec fn none_dawdled(before: Chase, after: Chase, stun: Int) -> Bool {
   }
 }
 
+// Whether nothing has moved or been lost. The bursts may have faded.
+pub spec fn differs_only_in_bursts(before: Chase, after: Chase) -> Bool {
+  after.dog == before.dog
+    and after.pursuers == before.pursuers
+    and after.floor == before.floor
+    and after.working == before.working
+    and after.lives == before.lives
+}
+
+// How many numbers have yet to take their turn in this tick.
+pub spec fn turns_left(pursuers: [Pursuer]) -> Int {
+  pursuers.count(each => each.is_ready_to_step())
+}
+
 // Part of the way through a tick, a number whose turn hasn't come is as it was, but for its wait.
 pub spec fn awaits_its_turn(was: Pursuer, now: Pursuer) -> Bool {
   is_due(was)
