@@ -1,19 +1,7 @@
 import ./model { Loose, Model, Spot }
 import ./pages { PageNumber }
+import ./pursuer { number_at, sign_at }
 import ./written
-
-fn number_at(
-  number: Int,
-  x: kitchen.Coordinate,
-  y: kitchen.Coordinate,
-  pace: Pace = :usual,
-) -> Pursuer {
-  Pursuer.of(Integer.from_int(number), Tile { x, y }, pace) else panic("it isn't zero")
-}
-
-fn sign_at(sign: Sign, x: kitchen.Coordinate, y: kitchen.Coordinate) -> Token {
-  Token { sign, home: Tile { x, y } }
-}
 
 fn Chase.wait(edit self, ticks: Int) {
   for _ in 0..ticks { @tick() }

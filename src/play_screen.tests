@@ -6,7 +6,7 @@ import ./chase { Chase }
 import ./kitchen { Direction, Tile }
 import ./pages { PageNumber }
 import ./player
-import ./pursuer { Pursuer }
+import ./pursuer { Pursuer, pursuer_at }
 
 // The rows under the heading "Working", without the blank ones at the end.
 fn margin(working: [WorkingLine]) -> List<Text> {
@@ -83,7 +83,7 @@ fn walk(start: Pursuer, dog: Tile) -> List<Tile> {
 
 test "the legend says how each kind of number really goes" {
   number = Integer.from_int(each(7, 8, -7, -8))
-  start = Pursuer.of(number, Tile { x: 0, y: 0 }, :usual) else panic("it isn't zero")
+  start = pursuer_at(number, Tile { x: 0, y: 0 })
   first = walk(start, Tile { x: 4, y: 2 })[1]
   way = match (Int(first.x), Int(first.y)) {
     (0, 1) => "short way first"

@@ -3,16 +3,12 @@ import random
 import ./arithmetic { Sign }
 import ./chase { crowded_kitchen }
 import ./kitchen { Direction }
-import ./pursuer { Token }
+import ./pursuer { number_at, pursuer_at, with_sign }
 
 // The rows of a kitchen that has only this number, on the tile (5, 4).
 fn picture(number: Integer, sign: Sign? = none) -> List<Text> {
-  tile = Tile { x: 5, y: 4 }
-  var pursuer = Pursuer.of(number, tile, :usual) else panic("it isn't zero")
-  if sign is some(carried) {
-    var floor: List<Token> = [Token { sign: carried, home: tile }]
-    pursuer.pick_up(edit floor)
-  }
+  var pursuer = pursuer_at(number, Tile { x: 5, y: 4 })
+  if sign is some(carried) { pursuer = with_sign(pursuer, carried) }
 
   var frame = Frame.new((columns, rows))
   draw_trail(edit frame, pursuer, Tile { x: 8, y: 6 })
@@ -28,7 +24,7 @@ test "a number is shown with its sign and its trail" {
 
 // The marks of this number's trail that its block doesn't hide, row by row.
 fn marks(number: Int, tile: Tile, dog: Tile) -> List<Text> {
-  pursuer = Pursuer.of(Integer.from_int(number), tile, :usual) else panic("it isn't zero")
+  pursuer = number_at(number, tile.x, tile.y)
   var frame = Frame.new((columns, rows)), found = List<Text>()
   draw_trail(edit frame, pursuer, dog)
   for y, line in frame.text().lines() {
@@ -104,9 +100,7 @@ test "each huge digit looks like itself" {
 
 test "a huge number and its sign stay on the tiles that it fills" {
   number = Integer.from_int(each(1, -1)).mul(Integer.from_int(10).pow(each(2..30)))
-  var pursuer = Pursuer.of(number, Tile { x: 9, y: 9 }, :usual) else panic("it isn't zero")
-  var floor: List<Token> = [Token { sign: :times, home: pursuer.tile }]
-  pursuer.pick_up(edit floor)
+  pursuer = with_sign(pursuer_at(number, Tile { x: 9, y: 9 }), :times)
 
   var frame = Frame.new((columns, rows))
   draw_pursuer(edit frame, pursuer)
