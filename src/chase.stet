@@ -10,7 +10,8 @@ import ./merging_spec { has_something_to_merge, is_merger, is_settled, must_merg
 import ./movement_spec { all_kept_their_rules, differs_only_in_bursts, none_dawdled, turns_left }
 import ./pages { Page }
 import ./pursuer { Pursuer, Token }
-import ./room_spec { are_apart, is_nearest_with_room, only_carriers_overlap }
+import ./room
+import ./room_spec { are_apart, only_carriers_overlap }
 import ./working_line { WorkingLine }
 import ./working_spec
 
@@ -274,7 +275,7 @@ fn Chase.collide(edit self, a: Size, b: Size) {
 
   sum = arithmetic.merge(first.operand(), second.operand()) else panic("one of them carries a sign")
   if second.carried is some(unused) { @floor.push(unused) }
-  tile = tile_for_answer(sum.answer, first.tile, @pursuers, @dog.tile)
+  tile = room.tile_for_answer(sum.answer, first.tile, @pursuers, @dog.tile)
   if Pursuer.of(sum.answer, tile, @pace, daze_after_merger) is some(answer) {
     @pursuers.push(answer)
   }
@@ -288,24 +289,6 @@ fn Chase.collide(edit self, a: Size, b: Size) {
         + working_spec.brought(line, item)
         - working_spec.used(line, item)
   }
-}
-
-// An answer may grow onto a carrier, since those two then merge, but not onto any other number.
-fn has_room(answer: Integer, tile: Tile, others: [Pursuer]) -> Bool {
-  body = chasing.body(answer, tile)
-  others.all(other => other.carried is not none or not body.overlaps(other.body()))
-}
-
-// Chooses the nearest tile to `wanted` that has room, and of those, the farthest from the dog.
-// A page leaves at most three other numbers, and they can't block every row.
-fn tile_for_answer(answer: Integer, wanted: Tile, others: [Pursuer], dog: Tile) -> Tile {
-  claim is_nearest_with_room(answer, result, wanted, others)
-
-  if has_room(answer, wanted, others) { return wanted }
-  kitchen.tiles()
-      .filter(tile => has_room(answer, tile, others))
-      .min_by(tile => (chasing.distance(tile, wanted), -chasing.distance(tile, dog)))
-    else panic("the kitchen has room for an answer")
 }
 
 // Once wrong sums have left nothing that can merge, the homework sends in what's missing. Every
@@ -345,8 +328,9 @@ fn Chase.correct(edit self) {
   if @is_cleared() { return }
   if @pursuers.size == 1 {
     lone = @pursuers[0]
-    twin = Pursuer.of(lone.number, entrance_for_twin(lone, @dog.tile), @pace, daze_on_arrival)
-      else panic("no pursuer is zero")
+    entrance = room.entrance_for_twin(lone, @dog.tile)
+    twin =
+      Pursuer.of(lone.number, entrance, @pace, daze_on_arrival) else panic("no pursuer is zero")
     @working.push(:extra_twin(twin.number))
     @pursuers.push(twin)
     if not @signs().has(:minus) { @add_minus() }
@@ -364,16 +348,4 @@ fn Chase.signs(self) -> List<Sign> {
 fn Chase.add_minus(edit self) {
   @floor.push(Token { sign: :minus, home: kitchen.mat })
   @working.push(:extra_minus)
-}
-
-// Chooses an entrance that has room for the twin, and of those, the farthest from the dog.
-fn entrance_for_twin(lone: Pursuer, dog: Tile) -> Tile {
-  claim chasing.distance(result, dog) >= 12
-  claim not chasing.body(lone.number, result).covers(dog)
-  claim not chasing.body(lone.number, result).touches(lone.body())
-
-  kitchen.entrances.max_by(tile => {
-    body = chasing.body(lone.number, tile)
-    (not body.touches(lone.body()) and not body.covers(dog), chasing.distance(tile, dog))
-  }) else panic("the kitchen has entrances")
 }
