@@ -345,7 +345,7 @@ test "the working accounts for every number and sign" (number: PageNumber, seed:
   })
 }
 
-test "numbers keep to their trails and their speeds" (number: PageNumber, seed: Int) {
+test "numbers keep to their routes and their speeds" (number: PageNumber, seed: Int) {
   var still_for = List.filled(kitchen.entrances.size, 0)
   watch(number, seed, (before, after) => {
     if after.working.size > before.working.size {
@@ -454,7 +454,7 @@ fn expect_clear_start(page: Page, edit rng: Rng) {
     expect not chase.floor.any(token => body.covers(token.home))
   }
 
-  // A sign only starts on a trail once the other signs have taken every better spot.
+  // A sign only starts on a route once the other signs have taken every better spot.
   good_spots = kitchen.sign_spots.filter(spot => {
     chase.pursuers.all(
       each => not (each.body().covers(spot) or each.is_heading_over(spot, chase.dog.tile))

@@ -29,25 +29,25 @@ pub fn rule_for(number: Integer) -> Rule {
 
 pub fn distance(a: Tile, b: Tile) -> Int { (a.x - b.x).abs() + (a.y - b.y).abs() }
 
-// Returns the next tile on the way to the dog. Numbers are ink, so furniture doesn't stop them.
-pub fn Rule.step(self, from: Tile, dog: Tile) -> Tile {
+// Returns the next tile on the way to `goal`. Numbers are ink, so furniture doesn't stop them.
+pub fn Rule.step(self, from: Tile, goal: Tile) -> Tile {
   // A number never jumps, backs away or dawdles.
   claim (result.x - from.x).abs() <= 1 and (result.y - from.y).abs() <= 1
-  claim distance(result, dog) == distance(from, dog) - distance(from, result)
-  claim (result == from) == (from == dog)
+  claim distance(result, goal) == distance(from, goal) - distance(from, result)
+  claim (result == from) == (from == goal)
 
-  // That leaves a choice only while it's in neither the dog's row nor its column.
-  claim if from.x != dog.x and from.y != dog.y {
+  // That leaves a choice only while it's in neither the goal's row nor its column.
+  claim if from.x != goal.x and from.y != goal.y {
     match self {
       :line_up => distance(from, result) == 1
-        and (result.x != from.x) == ((dog.x - from.x).abs() <= (dog.y - from.y).abs())
+        and (result.x != from.x) == ((goal.x - from.x).abs() <= (goal.y - from.y).abs())
       :diagonal => distance(from, result) == 2
       :zigzag => distance(from, result) == 1
-        and (result.x != from.x) == ((dog.x - from.x).abs() >= (dog.y - from.y).abs())
+        and (result.x != from.x) == ((goal.x - from.x).abs() >= (goal.y - from.y).abs())
     }
   }
 
-  (dx, dy) = (dog.x - from.x, dog.y - from.y)
+  (dx, dy) = (goal.x - from.x, goal.y - from.y)
   both = Tile { x: from.x + dx.sign(), y: from.y + dy.sign() }
   if dx == 0 or dy == 0 { return both }
 
@@ -60,21 +60,21 @@ pub fn Rule.step(self, from: Tile, dog: Tile) -> Tile {
 }
 
 // Whether each of these tiles is the next step from the one before it.
-spec fn Rule.leads_through(self, tiles: [Tile], from: Tile, dog: Tile) -> Bool {
+spec fn Rule.leads_through(self, tiles: [Tile], from: Tile, goal: Tile) -> Bool {
   every at, tile in tiles {
-    tile == @step(if at == 0 { from } else { tiles[at - 1] }, dog)
+    tile == @step(if at == 0 { from } else { tiles[at - 1] }, goal)
   }
 }
 
-// The tiles that a number will cross if the dog stays still, ending with the dog's.
-pub fn Rule.trail(self, from: Tile, dog: Tile) -> List<Tile> {
-  claim (result.last() else from) == dog and @leads_through(result, from, dog)
+// Every step from `from` to `goal`, as the tiles that they land on.
+pub fn Rule.route(self, from: Tile, goal: Tile) -> List<Tile> {
+  claim (result.last() else from) == goal and @leads_through(result, from, goal)
 
   var tiles = List<Tile>(), at = from
-  while at != dog {
-    invariant (tiles.last() else from) == at and @leads_through(tiles, from, dog)
+  while at != goal {
+    invariant (tiles.last() else from) == at and @leads_through(tiles, from, goal)
 
-    at = @step(at, dog)
+    at = @step(at, goal)
     tiles.push(at)
   }
 

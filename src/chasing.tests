@@ -1,19 +1,19 @@
-fn trail_of(number: Int) -> List<(Int, Int)> {
+fn route_of(number: Int) -> List<(Int, Int)> {
   rule = rule_for(Integer.from_int(number))
-  rule.trail(Tile { x: 0, y: 0 }, Tile { x: 4, y: 2 }).map(tile => (Int(tile.x), Int(tile.y)))
+  rule.route(Tile { x: 0, y: 0 }, Tile { x: 4, y: 2 }).map(tile => (Int(tile.x), Int(tile.y)))
 }
 
 test "odd numbers go the short way first, even ones diagonally, and negative ones the long way" {
-  expect trail_of(each(1, 7, 101)) == [(0, 1), (0, 2), (1, 2), (2, 2), (3, 2), (4, 2)]
-  expect trail_of(each(2, 64)) == [(1, 1), (2, 2), (3, 2), (4, 2)]
-  expect trail_of(each(-1, -8)) == [(1, 0), (2, 0), (3, 0), (3, 1), (4, 1), (4, 2)]
+  expect route_of(each(1, 7, 101)) == [(0, 1), (0, 2), (1, 2), (2, 2), (3, 2), (4, 2)]
+  expect route_of(each(2, 64)) == [(1, 1), (2, 2), (3, 2), (4, 2)]
+  expect route_of(each(-1, -8)) == [(1, 0), (2, 0), (3, 0), (3, 1), (4, 1), (4, 2)]
 }
 
-test "a trail is a shortest way to the dog" (rule: Rule, from: Tile, dog: Tile) {
-  trail = rule.trail(from, dog)
-  (across, upright) = ((from.x - dog.x).abs(), (from.y - dog.y).abs())
-  expect trail.size == if rule is :diagonal { max(across, upright) } else { across + upright }
-  expect (trail.last() else from) == dog
+test "a route is a shortest way to its goal" (rule: Rule, from: Tile, goal: Tile) {
+  route = rule.route(from, goal)
+  (across, upright) = ((from.x - goal.x).abs(), (from.y - goal.y).abs())
+  expect route.size == if rule is :diagonal { max(across, upright) } else { across + upright }
+  expect (route.last() else from) == goal
 }
 
 test "speed depends on size, and not on which side of zero a number is" {

@@ -20,7 +20,7 @@ pub spec fn has_shifted(was: Area, now: Area, dx: Int, dy: Int) -> Bool {
 // Whether its wait runs out in the coming tick.
 pub spec fn is_due(was: Pursuer) -> Bool { was.daze + was.rest <= 1 }
 
-// The first tile of its trail.
+// The first tile of its route.
 pub spec fn next_tile(was: Pursuer, dog: Tile) -> Tile {
   chasing.rule_for(was.number).step(was.tile, chasing.nearest_in_reach(was.number, dog))
 }

@@ -211,7 +211,7 @@ fn expect_true_trails(chase: Chase, picture: Picture) {
     }
 
     // Past where a wall stops it, the dots go on to the dog, and an arrow shows its next step.
-    for to in each.rule().trail(way[way.size - 1], chase.dog.tile) {
+    for to in each.rule().route(way[way.size - 1], chase.dog.tile) {
       strides.push(Stride { color, to, heading: heading_of(way[0], way.get(1) else way[0]) })
     }
   }

@@ -54,7 +54,7 @@ pub fn Pursuer.goal(self, dog: Tile) -> Tile { chasing.nearest_in_reach(@number,
 pub fn Pursuer.next_tile(self, dog: Tile) -> Tile { @rule().step(@tile, @goal(dog)) }
 
 // The tiles that it will step onto if the dog stays still.
-pub fn Pursuer.route(self, dog: Tile) -> List<Tile> { @rule().trail(@tile, @goal(dog)) }
+pub fn Pursuer.route(self, dog: Tile) -> List<Tile> { @rule().route(@tile, @goal(dog)) }
 
 pub fn Pursuer.is_heading_over(self, spot: Tile, dog: Tile) -> Bool {
   @route(dog).any(tile => chasing.body(@number, tile).covers(spot))

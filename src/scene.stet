@@ -125,24 +125,30 @@ fn draw_caption(edit frame: Frame, shown: Burst, edit taken: List<Area>) {
   }
 }
 
-// Dots show the way that a number will go if the dog stays still. Each rule has its own column of
-// the tile, so trails that cross don't hide each other. An arrow marks the first tile that's clear.
-//
-// If a wall ends the route early, the dots go on to the dog. The number never takes those steps, so
-// an arrow among them shows its next one.
+// A trail is the dots that show a number's route. An arrow marks its first tile that's clear.
 fn draw_trail(edit frame: Frame, pursuer: Pursuer, dog: Tile) {
-  (rule, body, route) = (pursuer.rule(), pursuer.body(), pursuer.route(dog))
-  next_step = arrow(pursuer.tile, pursuer.next_tile(dog))
+  (rule, body) = (pursuer.rule(), pursuer.body())
   var from = pursuer.tile
-  for at, tile in route + rule.trail(pursuer.goal(dog), dog) {
-    heading = if at < route.size { arrow(from, tile) } else { next_step }
-    mark = if body.covers(from) { heading } else { "·" }
-    style = Style { color: rule_color(rule), background: ground_color(tile), bold: true }
-    frame.put(tile.x * tile_columns + trail_column(rule), tile.y, mark, style)
+  for tile in pursuer.route(dog) {
+    put_mark(edit frame, tile, rule, if body.covers(from) { arrow(from, tile) } else { "·" })
+    from = tile
+  }
+
+  // If a wall ends the route early, the dots go on to the dog. The number never takes those steps,
+  // so an arrow among them shows its next one.
+  next_step = arrow(pursuer.tile, pursuer.next_tile(dog))
+  for tile in rule.route(pursuer.goal(dog), goal: dog) {
+    put_mark(edit frame, tile, rule, if body.covers(from) { next_step } else { "·" })
     from = tile
   }
 }
 
+fn put_mark(edit frame: Frame, tile: Tile, rule: Rule, mark: Str) {
+  style = Style { color: rule_color(rule), background: ground_color(tile), bold: true }
+  frame.put(tile.x * tile_columns + trail_column(rule), tile.y, mark, style)
+}
+
+// Each rule has its own column of the tile, so trails that cross don't hide each other.
 table trail_column(rule: Rule) -> Int {
   :line_up  => 1
   :diagonal => 0

@@ -40,7 +40,7 @@ pub fn Chase.new(page: Page, edit rng: Rng, pace: Pace = :usual) -> Chase {
 
   spots.retain(spot => pursuers.all(each => not each.body().covers(spot)))
 
-  // A sign that's already on a number's trail might be picked up before the dog could do anything.
+  // A sign that's already on a number's route might be picked up before the dog could do anything.
   spots.sort_by(spot => pursuers.any(each => each.is_heading_over(spot, kitchen.mat)))
 
   for at, sign in page.signs() {
