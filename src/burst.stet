@@ -6,7 +6,8 @@ const lifetime = 30  // ticks
 
 pub type Cause = merger(Sum) | bite
 
-pub data Burst { cause: Cause, tile: Tile, age: Size = 0 }
+// `place` is the dog's tile for a bite, and the place that was chosen for the answer of a merger.
+pub data Burst { cause: Cause, place: Tile, age: Size = 0 }
 
 pub fn fade(edit bursts: List<Burst>) {
   bursts.retain(burst => burst.age < lifetime)

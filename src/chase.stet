@@ -103,7 +103,7 @@ pub fn Chase.tick(edit self) {
   spec unbitten = self
   if @pursuers.any(each => each.can_bite(@dog.tile)) {
     @lives -= 1
-    @bursts.push(Burst { cause: :bite, tile: @dog.tile })
+    @bursts.push(Burst { cause: :bite, place: @dog.tile })
     for edit each in @pursuers { each.stun(daze_after_bite) }
     proof movement_spec.a_bite_only_dazes(old self, unbitten, self, daze_after_bite)
   }

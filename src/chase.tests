@@ -43,7 +43,7 @@ test "a page's numbers and signs are all laid out, apart" (number: PageNumber, s
 test "small numbers outrun large ones" {
   var chase = Chase { pursuers: [number_at(1, 0, 12), number_at(9, 18, 12)], floor: [] }
   chase.wait(30)
-  expect chase.pursuers.map(each => Int(each.tile.x)) == [4, 16]
+  expect chase.pursuers.map(each => Int(each.middle.x)) == [4, 16]
 }
 
 test "a number carries the first sign that it runs over into its next collision" {
@@ -70,7 +70,7 @@ test "a huge number that steps onto two signs takes − before ×, × before +, 
   }
 
   chase.wait(23)
-  expect chase.pursuers[0].tile == Tile { x: 4, y: 6 }
+  expect chase.pursuers[0].middle == Tile { x: 4, y: 6 }
   expect chase.pursuers[0].carried == taken and chase.floor == [left]
 }
 
@@ -104,7 +104,7 @@ test "zero vanishes, and clears the page" {
 
   chase.wait(22)
   expect chase.sums() == ["5 − 5 = 0"] and chase.is_cleared()
-  expect chase.bursts.map(each => each.tile) == [Tile { x: 9, y: 4 }]
+  expect chase.bursts.map(each => each.place) == [Tile { x: 9, y: 4 }]
 }
 
 test "numbers with no sign queue" {
@@ -114,7 +114,7 @@ test "numbers with no sign queue" {
   }
 
   chase.wait(65)
-  expect chase.working.is_empty() and chase.pursuers.map(each => Int(each.tile.x)) == [4, 5]
+  expect chase.working.is_empty() and chase.pursuers.map(each => Int(each.middle.x)) == [4, 5]
 }
 
 test "an answer that grows onto a carrier merges with it at once" {
@@ -137,7 +137,7 @@ test "an answer that would grow onto a number with no sign appears beside it" {
 
   chase.wait(17)
   expect chase.sums() == ["21 × 21 = 441"] and chase.numbers() == ["50", "441"]
-  expect chase.pursuers.map(each => each.tile) == [Tile { x: 11, y: 3 }, Tile { x: 8, y: 3 }]
+  expect chase.pursuers.map(each => each.middle) == [Tile { x: 11, y: 3 }, Tile { x: 8, y: 3 }]
 }
 
 test "a bite costs one life, and gives the dog time to get away" {
@@ -151,7 +151,7 @@ test "a bite costs one life, and gives the dog time to get away" {
   chase.wait(1)
   expect chase.lives == 2
   chase.wait(daze_after_bite - 1)
-  expect chase.lives == 2 and chase.pursuers[1].tile.x == 11
+  expect chase.lives == 2 and chase.pursuers[1].middle.x == 11
 }
 
 test "the dog can't run through a number" {
@@ -162,7 +162,7 @@ test "the dog can't run through a number" {
 
   chase.steer(:left)
   chase.tick()
-  expect chase.lives == 2 and chase.bursts == [Burst { cause: :bite, tile: Tile { x: 8, y: 12 } }]
+  expect chase.lives == 2 and chase.bursts == [Burst { cause: :bite, place: Tile { x: 8, y: 12 } }]
 }
 
 test "an answer that grows on top of the dog doesn't bite until it wakes" {
@@ -228,7 +228,7 @@ test "a twin comes in at the far side, and waits for 1.6 s before it sets off" {
   chase.steer(:left)
   chase.tick()
   entrance = Tile { x: 18, y: 4 }
-  expect chase.pursuers[1].tile == entrance
+  expect chase.pursuers[1].middle == entrance
 
   chase.wait(39)
   expect chase.pursuers[1].is_dazed()
@@ -236,9 +236,9 @@ test "a twin comes in at the far side, and waits for 1.6 s before it sets off" {
   expect not chase.pursuers[1].is_dazed()
 
   chase.wait(14)  // A 9 takes a step every 15 ticks.
-  expect chase.pursuers[1].tile == entrance
+  expect chase.pursuers[1].middle == entrance
   chase.wait(1)
-  expect chase.pursuers[1].tile != entrance
+  expect chase.pursuers[1].middle != entrance
 }
 
 test "a huge number heads for the nearest tile that it can reach to a dog at a wall" {
@@ -268,9 +268,9 @@ test "a huge number heads for the nearest tile that it can reach to a dog at a w
 fn Chase.step_times(edit self, at: Size) -> List<Int> {
   var times = List<Int>()
   for ticks in 1..=200 {
-    was = copy @pursuers[at].tile
+    was = copy @pursuers[at].middle
     @tick()
-    if @pursuers[at].tile != was { times.push(40 * ticks) }
+    if @pursuers[at].middle != was { times.push(40 * ticks) }
     if times.size == 3 { break }
   }
 
@@ -356,8 +356,8 @@ test "numbers keep to their routes and their speeds" (number: PageNumber, seed: 
     for at, now in after.pursuers {
       was = before.pursuers[at]
       still_for[at] += 1
-      if now.tile != was.tile {
-        expect now.tile == was.route(after.dog.tile)[0]
+      if now.middle != was.middle {
+        expect now.middle == was.route(after.dog.tile)[0]
         expect still_for[at] >= chasing.ticks_per_step(now.number, after.pace)
         still_for[at] = 0
       }
@@ -389,7 +389,9 @@ fn expect_to_match_model(take start: Chase, ticks: Int, edit rng: Rng) {
   is_gentle = chase.pace is :gentle
   var plain = Model {
     is_gentle,
-    numbers: chase.pursuers.map(each => model.Number.new(value(each), spot(each.tile), is_gentle)),
+    numbers: chase.pursuers.map(
+      each => model.Number.new(value(each), spot(each.middle), is_gentle)
+    ),
     floor: chase.floor.map(token => loose(token)),
   }
 
@@ -404,7 +406,7 @@ fn expect_to_match_model(take start: Chase, ticks: Int, edit rng: Rng) {
     expect chase.pursuers.map(
       each => (
         value(each),
-        spot(each.tile),
+        spot(each.middle),
         each.carried.map(token => loose(token)),
         each.is_dazed(),
       )

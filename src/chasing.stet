@@ -154,22 +154,23 @@ pub fn nearest_in_reach(number: Integer, wanted: Tile) -> Tile {
   body(number, wanted).middle()
 }
 
-// The tiles that a number fills. They're centered on `tile`, unless a wall is in the way.
-pub fn body(number: Integer, tile: Tile) -> Area {
-  claim result.covers(tile)
+// The tiles that a number fills. A place is any tile that a number is put on. It becomes the
+// block's middle, unless a wall is in the way and pushes the block farther in.
+pub fn body(number: Integer, place: Tile) -> Area {
+  claim result.covers(place)
 
   // A wall never squashes it.
   claim result.right - result.left + 1 == width_of(number.value().abs())
   claim result.bottom - result.top + 1 == if number.value().abs() < 100 { 1 } else { 3 }
 
   (width, height) = extent(bulk(number))
-  left = (tile.x - (width - 1) / 2).clamp(0, kitchen.side - width)
-  top = (tile.y - (height - 1) / 2).clamp(0, kitchen.side - height)
+  left = (place.x - (width - 1) / 2).clamp(0, kitchen.side - width)
+  top = (place.y - (height - 1) / 2).clamp(0, kitchen.side - height)
   Area { left, top, right: left + width - 1, bottom: top + height - 1 }
 }
 
 // Wherever it stands, a number fills every tile that one nearer to zero would fill there.
-pub proof fn larger_is_never_smaller(small: Integer, large: Integer, tile: Tile, filled: Tile) {
+pub proof fn larger_is_never_smaller(small: Integer, large: Integer, place: Tile, filled: Tile) {
   require small.value().abs() <= large.value().abs()
-  claim if body(small, tile).covers(filled) { body(large, tile).covers(filled) }
+  claim if body(small, place).covers(filled) { body(large, place).covers(filled) }
 }

@@ -54,7 +54,7 @@ test "an answer with no room at its first number takes the nearest tile that has
 
   // The 45 was in column 10, where 225 would cover the 9.
   expect game.chase.pursuers.first_items(2)
-      .map(each => ("{each.number}", Int(each.tile.x), Int(each.tile.y)))
+      .map(each => ("{each.number}", Int(each.middle.x), Int(each.middle.y)))
     == [("9", 8, 11), ("225", 11, 11)]
 }
 
@@ -197,7 +197,7 @@ test "a gentle answer on the dog's tile still bites after 0.8 s" {
   game.steer(:up)
   expect game.time_until(now => not now.chase.working.is_empty()) == 5280
   expect game.chase.working.map(line => line.text()) == ["1 − 4 = -3"]
-  expect game.chase.pursuers.last()?.tile == game.chase.dog.tile and game.chase.lives == 3
+  expect game.chase.pursuers.last()?.middle == game.chase.dog.tile and game.chase.lives == 3
   expect game.time_until(now => now.chase.lives < 3) == 800
 }
 
@@ -208,8 +208,8 @@ test "the same seed gives the same page and layout at either pace" (number: Page
   (usual, gentle) = (Game.new(seed, number, homework), Game.new(seed, number, homework, :gentle))
   expect gentle.page == usual.page
   expect gentle.chase.dog == usual.chase.dog and gentle.chase.floor == usual.chase.floor
-  expect gentle.chase.pursuers.map(each => (each.number, each.tile))
-    == usual.chase.pursuers.map(each => (each.number, each.tile))
+  expect gentle.chase.pursuers.map(each => (each.number, each.middle))
+    == usual.chase.pursuers.map(each => (each.number, each.middle))
 }
 
 // The middle of this number's block, or the left tile of two.
@@ -273,9 +273,9 @@ test "a huge twin is pushed in by the wall, and chases from there" {
   expect game.chase.floor.any(token => token.sign == :minus and token.home == Tile { x: 9, y: 12 })
 
   entrance = Tile { x: 2, y: 4 }
-  expect game.chase.pursuers[1].tile == entrance
-  expect game.time_until(now => now.chase.pursuers[1].tile != entrance) == 6840 - 4320
-  expect game.chase.pursuers[1].tile == Tile { x: 3, y: 5 }
+  expect game.chase.pursuers[1].middle == entrance
+  expect game.time_until(now => now.chase.pursuers[1].middle != entrance) == 6840 - 4320
+  expect game.chase.pursuers[1].middle == Tile { x: 3, y: 5 }
 }
 
 test "numbers with no sign may block one another for as long as the dog stays still" {

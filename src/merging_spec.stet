@@ -32,7 +32,8 @@ pub spec fn is_merger(sum: Sum, first: Pursuer, second: Pursuer, remaining: [Pur
         and answer.number == sum.answer
         and answer.carried is none
         and any place: Tile {
+          others = remaining[..remaining.size - 1]
           answer.body() == chasing.body(sum.answer, place)
-            and is_nearest_with_room(sum.answer, place, first.tile, remaining[..remaining.size - 1])
+            and is_nearest_with_room(sum.answer, place, first.middle, others)
         }))
 }

@@ -21,8 +21,8 @@ pub spec fn has_shifted(was: Area, now: Area, dx: Int, dy: Int) -> Bool {
 pub spec fn is_due(was: Pursuer) -> Bool { was.daze + was.rest <= 1 }
 
 // The first tile of its route.
-pub spec fn next_tile(was: Pursuer, dog: Tile) -> Tile {
-  chasing.rule_for(was.number).step(was.tile, chasing.nearest_in_reach(was.number, dog))
+pub spec fn next_middle(was: Pursuer, dog: Tile) -> Tile {
+  chasing.rule_for(was.number).step(was.middle, chasing.nearest_in_reach(was.number, dog))
 }
 
 // Whether `now` is `was`, one tick later. `stun` is the daze from that tick's bite, or else 0.
@@ -32,23 +32,24 @@ pub spec fn kept_its_rule(was: Pursuer, now: Pursuer, dog: Tile, pace: Pace, stu
     and if is_due(was) {
       // It steps, unless it has no sign and waits. Either way, its next turn is a full pace away.
       now.rest == chasing.ticks_per_step(was.number, pace)
-        and (now.tile == next_tile(was, dog) or (now.tile == was.tile and now.carried is none))
+        and (now.middle == next_middle(was, dog)
+          or (now.middle == was.middle and now.carried is none))
     } else {
-      now.tile == was.tile and now.rest == if was.daze > 0 { was.rest } else { was.rest - 1 }
+      now.middle == was.middle and now.rest == if was.daze > 0 { was.rest } else { was.rest - 1 }
     }
 }
 
 // Whether a step would take `mover` onto `other`, who has no sign and isn't under it already.
 pub spec fn is_in_the_way(other: Pursuer, mover: Pursuer, dog: Tile) -> Bool {
   other.carried is none
-    and chasing.body(mover.number, next_tile(mover, dog)).overlaps(other.body())
+    and chasing.body(mover.number, next_middle(mover, dog)).overlaps(other.body())
     and not mover.overlaps(other)
 }
 
 // A number steps on its turn, unless it would have no sign there and another is in its way.
 pub spec fn took_its_turn(was: Pursuer, now: Pursuer, chase: Chase) -> Bool {
   dog = chase.dog.tile
-  ahead = chasing.body(was.number, next_tile(was, dog))
+  ahead = chasing.body(was.number, next_middle(was, dog))
   must_wait = was.carried is none
     and (every token in chase.floor { not ahead.covers(token.home) })
     and any other in chase.pursuers { is_in_the_way(other, was, dog) }
@@ -57,9 +58,9 @@ pub spec fn took_its_turn(was: Pursuer, now: Pursuer, chase: Chase) -> Bool {
     and now.daze == was.daze
     and now.rest == chasing.ticks_per_step(was.number, chase.pace)
     and if must_wait {
-      now.tile == was.tile and now.carried is none
+      now.middle == was.middle and now.carried is none
     } else {
-      now.tile == next_tile(was, dog)
+      now.middle == next_middle(was, dog)
     }
 }
 
@@ -73,7 +74,7 @@ spec fn is_taken_before(one: Token, other: Token) -> Bool {
 // leaves none there that it should have taken first.
 pub spec fn carries_what_it_ran_over(was: Pursuer, now: Pursuer, chase: Chase) -> Bool {
   if was.carried is not none { return now.carried == was.carried }
-  ahead = chasing.body(was.number, next_tile(was, chase.dog.tile))
+  ahead = chasing.body(was.number, next_middle(was, chase.dog.tile))
   if now.carried is some(token) {
     chase.floor.has(token) and ahead.covers(token.home) and every other in chase.floor {
       not (ahead.covers(other.home) and is_taken_before(other, token))
@@ -85,7 +86,7 @@ pub spec fn carries_what_it_ran_over(was: Pursuer, now: Pursuer, chase: Chase) -
 
 // Whether it was due to step, and didn't.
 pub spec fn missed_its_step(was: Pursuer, now: Pursuer, dog: Tile) -> Bool {
-  is_due(was) and now.tile != next_tile(was, dog)
+  is_due(was) and now.middle != next_middle(was, dog)
 }
 
 // An answer is dazed for 0.8 s, and a twin for longer. This doesn't use the chase's own constants,
@@ -142,7 +143,7 @@ pub spec fn awaits_its_turn(was: Pursuer, now: Pursuer) -> Bool {
     and now.daze == 0
     and now.rest == 0
     and now.number == was.number
-    and now.tile == was.tile
+    and now.middle == was.middle
     and now.carried == was.carried
 }
 
@@ -177,7 +178,7 @@ pub proof fn a_bite_only_dazes(before: Chase, unbitten: Chase, after: Chase, stu
   require every at, now in after.pursuers {
     was = unbitten.pursuers[at]
     now.number == was.number
-      and now.tile == was.tile
+      and now.middle == was.middle
       and now.carried == was.carried
       and now.rest == was.rest
       and now.daze == max(was.daze, stun)

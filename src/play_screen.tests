@@ -177,7 +177,7 @@ test "a huge answer doesn't hide a number that was beside the merger" {
   game.steer(:up)
   while game.chase.working.is_empty() { game.tick() }
   expect game.chase.working[0].text() == "45 × 5 = 225"
-  expect text_of(Picture.of(game).at(game.chase.pursuers[0].tile)) == " 9 "
+  expect text_of(Picture.of(game).at(game.chase.pursuers[0].middle)) == " 9 "
 }
 
 table pointing(symbol: Char) -> (Int, Int)? {
@@ -282,7 +282,7 @@ test "the table's label doesn't hide a number's next step" {
   var game = Game.new(1, 8)
   game.steer(:down)
   for _ in 0..120 { game.tick() }
-  expect game.chase.pursuers.any(each => each.tile == Tile { x: 9, y: 7 })
+  expect game.chase.pursuers.any(each => each.middle == Tile { x: 9, y: 7 })
   expect text_of(Picture.of(game).at(Tile { x: 9, y: 8 })).contains("↓")
 }
 

@@ -29,11 +29,11 @@ fn distance_to(state: Chase, sum: Sum) -> Int? {
   carrier = state.pursuers[first]
   other = try state.pursuers.first_where(each => each.number == sum.right and each != carrier)
   if carrier.number != sum.left { return none }
-  if carrier.carried is not none { return distance(carrier.tile, other.tile) }
+  if carrier.carried is not none { return distance(carrier.middle, other.middle) }
   40
     + try state.floor
       .filter(token => token.sign == sum.sign)
-      .map(token => distance(carrier.tile, token.home))
+      .map(token => distance(carrier.middle, token.home))
       .min()
 }
 

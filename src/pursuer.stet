@@ -11,7 +11,8 @@ pub data Token { sign: Sign, home: Tile }
 // Only this module can move a pursuer, and `step_toward` is the only way that it does.
 pub type Pursuer {
   pub readonly number: Integer,
-  pub readonly tile: Tile,
+  // The tile that it chases from. Unlike a place, it's never too near a wall for the block.
+  pub readonly middle: Tile,
   pub readonly carried: Token? = none,
   // Ticks for which it neither moves nor bites.
   pub readonly daze: Size = 0,
@@ -21,12 +22,12 @@ pub type Pursuer {
   // A zero vanishes, and never chases.
   claim @number.value() != 0
   // It chases from the middle of the block that's seen, or from the left tile of two.
-  claim movement_spec.is_middle_of(@body(), @tile)
+  claim movement_spec.is_middle_of(@body(), @middle)
   // A pursuer keeps its number, and the first sign that it picks up, until it merges.
   claim every method {
     @number == old @number and (old @carried is none or @carried == old @carried)
   }
-  claim every method except [step_toward] { @tile == old @tile }
+  claim every method except [step_toward] { @middle == old @middle }
 
 // Returns none for zero. If a wall is in the way, its middle ends up farther in than `place`.
 pub fn Pursuer.of(number: Integer, place: Tile, pace: Pace, daze: Size = 0) -> Pursuer? {
@@ -34,13 +35,13 @@ pub fn Pursuer.of(number: Integer, place: Tile, pace: Pace, daze: Size = 0) -> P
   claim if result is some(pursuer) { pursuer.number == number }
 
   if number.is_zero() { return none }
-  tile = chasing.nearest_in_reach(number, place)
-  Pursuer { number, tile, daze, rest: chasing.ticks_per_step(number, pace) }
+  middle = chasing.nearest_in_reach(number, place)
+  Pursuer { number, middle, daze, rest: chasing.ticks_per_step(number, pace) }
 }
 
 pub fn Pursuer.rule(self) -> Rule { chasing.rule_for(@number) }
 
-pub fn Pursuer.body(self) -> Area { chasing.body(@number, @tile) }
+pub fn Pursuer.body(self) -> Area { chasing.body(@number, @middle) }
 
 pub fn Pursuer.operand(self) -> Operand { Operand { number: @number, sign: @carried?.sign } }
 
@@ -51,10 +52,10 @@ pub fn Pursuer.overlaps(self, other: Pursuer) -> Bool { @body().overlaps(other.b
 // Where it's heading. That's the dog's tile, unless a wall would stop its block short of that.
 pub fn Pursuer.goal(self, dog: Tile) -> Tile { chasing.nearest_in_reach(@number, dog) }
 
-pub fn Pursuer.next_tile(self, dog: Tile) -> Tile { @rule().step(@tile, @goal(dog)) }
+pub fn Pursuer.next_middle(self, dog: Tile) -> Tile { @rule().step(@middle, @goal(dog)) }
 
-// The tiles that it will step onto if the dog stays still.
-pub fn Pursuer.route(self, dog: Tile) -> List<Tile> { @rule().route(@tile, @goal(dog)) }
+// The tiles that its middle will step onto if the dog stays still.
+pub fn Pursuer.route(self, dog: Tile) -> List<Tile> { @rule().route(@middle, @goal(dog)) }
 
 pub fn Pursuer.is_heading_over(self, spot: Tile, dog: Tile) -> Bool {
   @route(dog).any(tile => chasing.body(@number, tile).covers(spot))
@@ -75,18 +76,18 @@ pub fn Pursuer.can_bite(self, dog: Tile) -> Bool { @daze == 0 and @body().covers
 pub fn Pursuer.skip_turn(edit self, pace: Pace) { @rest = chasing.ticks_per_step(@number, pace) }
 
 pub fn Pursuer.step_toward(edit self, dog: Tile, pace: Pace) {
-  claim @tile == movement_spec.next_tile(old self, dog)
+  claim @middle == movement_spec.next_middle(old self, dog)
 
   // The whole block takes the step, and it only stands still once it has reached the dog.
   claim movement_spec.has_shifted(
     (old self).body(),
     @body(),
-    @tile.x - old @tile.x,
-    @tile.y - old @tile.y,
+    @middle.x - old @middle.x,
+    @middle.y - old @middle.y,
   )
   claim @body() != (old self).body() or @body().covers(dog)
 
-  @tile = @next_tile(dog)
+  @middle = @next_middle(dog)
   @rest = chasing.ticks_per_step(@number, pace)
 }
 

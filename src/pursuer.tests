@@ -15,7 +15,7 @@ pub fn sign_at(sign: Sign, x: Coordinate, y: Coordinate) -> Token {
 
 // The same number, once it has picked up this sign where it stands.
 pub fn with_sign(pursuer: Pursuer, sign: Sign) -> Pursuer {
-  var carrier = copy pursuer, floor: List<Token> = [Token { sign, home: pursuer.tile }]
+  var carrier = copy pursuer, floor: List<Token> = [Token { sign, home: pursuer.middle }]
   carrier.pick_up(edit floor)
   carrier
 }

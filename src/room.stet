@@ -6,20 +6,20 @@ import ./pursuer { Pursuer }
 import ./room_spec { is_nearest_with_room }
 
 // An answer may grow onto a carrier, since those two then merge, but not onto any other number.
-fn has_room(answer: Integer, tile: Tile, others: [Pursuer]) -> Bool {
-  body = chasing.body(answer, tile)
+fn has_room(answer: Integer, place: Tile, others: [Pursuer]) -> Bool {
+  body = chasing.body(answer, place)
   others.all(other => other.carried is not none or not body.overlaps(other.body()))
 }
 
-// Chooses the nearest tile to `wanted` that has room, and of those, the farthest from the dog.
+// Chooses the nearest place to `wanted` that has room, and of those, the farthest from the dog.
 // A page leaves at most three other numbers, and they can't block every row.
-pub fn tile_for_answer(answer: Integer, wanted: Tile, others: [Pursuer], dog: Tile) -> Tile {
+pub fn place_for_answer(answer: Integer, wanted: Tile, others: [Pursuer], dog: Tile) -> Tile {
   claim is_nearest_with_room(answer, result, wanted, others)
 
   if has_room(answer, wanted, others) { return wanted }
   kitchen.tiles()
-      .filter(tile => has_room(answer, tile, others))
-      .min_by(tile => (chasing.distance(tile, wanted), -chasing.distance(tile, dog)))
+      .filter(place => has_room(answer, place, others))
+      .min_by(place => (chasing.distance(place, wanted), -chasing.distance(place, dog)))
     else panic("the kitchen has room for an answer")
 }
 
@@ -29,8 +29,8 @@ pub fn entrance_for_twin(lone: Pursuer, dog: Tile) -> Tile {
   claim not chasing.body(lone.number, result).covers(dog)
   claim not chasing.body(lone.number, result).touches(lone.body())
 
-  kitchen.entrances.max_by(tile => {
-    body = chasing.body(lone.number, tile)
-    (not body.touches(lone.body()) and not body.covers(dog), chasing.distance(tile, dog))
+  kitchen.entrances.max_by(entrance => {
+    body = chasing.body(lone.number, entrance)
+    (not body.touches(lone.body()) and not body.covers(dog), chasing.distance(entrance, dog))
   }) else panic("the kitchen has entrances")
 }

@@ -6,7 +6,7 @@ test "an answer always finds room among three others, however huge" (
 ) {
   others = taken.map(tile => number_at(1_000_000, tile.x, tile.y))
   answer = Integer.from_int(1_000_000)
-  body = chasing.body(answer, tile_for_answer(answer, wanted, others, kitchen.mat))
+  body = chasing.body(answer, place_for_answer(answer, wanted, others, kitchen.mat))
   expect not others.any(other => other.body().overlaps(body))
 }
 

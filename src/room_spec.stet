@@ -24,9 +24,9 @@ pub spec fn only_carriers_overlap(pursuers: [Pursuer]) -> Bool {
 }
 
 // These two say what `has_room` and `chasing.distance` should, so that a slip in either is caught.
-spec fn fits(answer: Integer, tile: Tile, others: [Pursuer]) -> Bool {
+spec fn fits(answer: Integer, place: Tile, others: [Pursuer]) -> Bool {
   every other in others {
-    if other.carried is none { not chasing.body(answer, tile).overlaps(other.body()) }
+    if other.carried is none { not chasing.body(answer, place).overlaps(other.body()) }
   }
 }
 
@@ -34,14 +34,14 @@ spec fn steps_between(a: Tile, b: Tile) -> Int {
   max(a.x - b.x, b.x - a.x) + max(a.y - b.y, b.y - a.y)
 }
 
-// Whether the answer has room on `tile`, and on no tile that's nearer to `wanted`.
+// Whether the answer has room at `place`, and at no place that's nearer to `wanted`.
 pub spec fn is_nearest_with_room(
   answer: Integer,
-  tile: Tile,
+  place: Tile,
   wanted: Tile,
   others: [Pursuer],
 ) -> Bool {
-  fits(answer, tile, others) and every rival: Tile {
-    if fits(answer, rival, others) { steps_between(tile, wanted) <= steps_between(rival, wanted) }
+  fits(answer, place, others) and every rival: Tile {
+    if fits(answer, rival, others) { steps_between(place, wanted) <= steps_between(rival, wanted) }
   }
 }

@@ -83,7 +83,7 @@ fn draw_furniture(edit frame: Frame, piece: Furniture) {
 // A ring of zeros, flying outward from two numbers that have canceled.
 fn draw_sparks(edit frame: Frame, shown: Burst) {
   if not (shown.cause is :merger(sum) and sum.answer.is_zero()) { return }
-  (center, radius) = (shown.tile, 1 + shown.age / 6)
+  (center, radius) = (shown.place, 1 + shown.age / 6)
   for dy in -1..=1 {
     for dx in -1..=1 {
       x = Coordinate.of(center.x + dx * radius) else continue
@@ -107,8 +107,8 @@ fn draw_captions(edit frame: Frame, chase: Chase) {
 // Writes on the nearest row above or below the burst that's free, if one is close, and takes it.
 fn draw_caption(edit frame: Frame, shown: Burst, edit taken: List<Area>) {
   (subject, text, color) = match shown.cause {
-    :bite => (shown.tile.area(), " CHOMP! ", Color.numbered(203))
-    :merger(sum) => (chasing.body(sum.answer, shown.tile), " {sum.text()} ", Color.numbered(231))
+    :bite => (shown.place.area(), " CHOMP! ", Color.numbered(203))
+    :merger(sum) => (chasing.body(sum.answer, shown.place), " {sum.text()} ", Color.numbered(231))
   }
 
   width = text.char_count()
@@ -117,10 +117,10 @@ fn draw_caption(edit frame: Frame, shown: Burst, edit taken: List<Area>) {
   right = Coordinate.of((column + width - 1) / tile_columns) else return
   for y in [subject.top - 1, subject.bottom + 1, subject.top - 2, subject.bottom + 2] {
     row = Coordinate.of(y) else continue
-    place = Area { left: column / tile_columns, top: row, right, bottom: row }
-    if taken.any(area => area.overlaps(place)) { continue }
+    strip = Area { left: column / tile_columns, top: row, right, bottom: row }
+    if taken.any(area => area.overlaps(strip)) { continue }
 
-    taken.push(place)
+    taken.push(strip)
     return frame.put(column, row, text, Style { color, background: :numbered(16), bold: true })
   }
 }
@@ -128,7 +128,7 @@ fn draw_caption(edit frame: Frame, shown: Burst, edit taken: List<Area>) {
 // A trail is the dots that show a number's route. An arrow marks its first tile that's clear.
 fn draw_trail(edit frame: Frame, pursuer: Pursuer, dog: Tile) {
   (rule, body) = (pursuer.rule(), pursuer.body())
-  var from = pursuer.tile
+  var from = pursuer.middle
   for tile in pursuer.route(dog) {
     put_mark(edit frame, tile, rule, if body.covers(from) { arrow(from, tile) } else { "·" })
     from = tile
@@ -136,7 +136,7 @@ fn draw_trail(edit frame: Frame, pursuer: Pursuer, dog: Tile) {
 
   // If a wall ends the route early, the dots go on to the dog. The number never takes those steps,
   // so an arrow among them shows its next one.
-  next_step = arrow(pursuer.tile, pursuer.next_tile(dog))
+  next_step = arrow(pursuer.middle, pursuer.next_middle(dog))
   for tile in rule.route(pursuer.goal(dog), goal: dog) {
     put_mark(edit frame, tile, rule, if body.covers(from) { next_step } else { "·" })
     from = tile

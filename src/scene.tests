@@ -23,8 +23,8 @@ test "a number is shown with its sign and its trail" {
 }
 
 // The marks of this number's trail that its block doesn't hide, row by row.
-fn marks(number: Int, tile: Tile, dog: Tile) -> List<Text> {
-  pursuer = number_at(number, tile.x, tile.y)
+fn marks(number: Int, place: Tile, dog: Tile) -> List<Text> {
+  pursuer = number_at(number, place.x, place.y)
   var frame = Frame.new((columns, rows)), found = List<Text>()
   draw_trail(edit frame, pursuer, dog)
   for y, line in frame.text().lines() {
@@ -63,7 +63,7 @@ test "a merger's sum is written beside it in full, even in a corner" {
   var frame = Frame.new((columns, rows)), taken = List<Area>()
   draw_caption(
     edit frame,
-    Burst { cause: :merger(sum), tile: Tile { x: each(0, 18), y: each(0, 18) } },
+    Burst { cause: :merger(sum), place: Tile { x: each(0, 18), y: each(0, 18) } },
     edit taken,
   )
 

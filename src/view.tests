@@ -420,7 +420,7 @@ test "a caption is centered over its answer, and not over the tile where the mer
   var screen = Screen { game: Game.new(3020, 5) }
   expect not screen.after("\x1b[A", 6440 / 40).contains("45 × 5 = 225")
   text = screen.after("", 1)
-  expect screen.game.chase.pursuers[1].tile == Tile { x: 11, y: 11 }
+  expect screen.game.chase.pursuers[1].middle == Tile { x: 11, y: 11 }
   expect position_of("45 × 5 = 225", text) == (29, 11)
 }
 

@@ -31,11 +31,11 @@ pub fn Chase.new(page: Page, edit rng: Rng, pace: Pace = :usual) -> Chase {
     invariant every each in pursuers { not each.body().covers(kitchen.mat) }
 
     number = Integer.from_int(value)
-    tile = entrances.first_where(entrance => {
+    place = entrances.first_where(entrance => {
       pursuers.all(other => not other.body().touches(chasing.body(number, entrance)))
     }) else panic("there's an entrance with room for each number")
 
-    pursuers.push(Pursuer.of(number, tile, pace) else panic("no page has a zero"))
+    pursuers.push(Pursuer.of(number, place, pace) else panic("no page has a zero"))
   }
 
   spots.retain(spot => pursuers.all(each => not each.body().covers(spot)))

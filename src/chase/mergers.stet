@@ -26,8 +26,8 @@ fn Chase.collide(edit self, a: Size, b: Size) {
   require a < b < @pursuers.size
   proved require must_merge(@pursuers[a], @pursuers[b])
 
-  // The line is these two numbers' own sum, and its answer appears on the nearest tile to the first
-  // of them that has room.
+  // The line is these two numbers' own sum, and its answer appears at the nearest place to the
+  // first of them that has room.
   claim @working.last() is some(:merger(sum))
     and (is_merger(sum, old @pursuers[a], old @pursuers[b], @pursuers)
       or is_merger(sum, old @pursuers[b], old @pursuers[a], @pursuers))
@@ -49,12 +49,12 @@ fn Chase.collide(edit self, a: Size, b: Size) {
 
   sum = arithmetic.merge(first.operand(), second.operand()) else panic("one of them carries a sign")
   if second.carried is some(unused) { @floor.push(unused) }
-  tile = room.tile_for_answer(sum.answer, first.tile, @pursuers, @dog.tile)
-  if Pursuer.of(sum.answer, tile, @pace, daze_after_merger) is some(answer) {
+  place = room.place_for_answer(sum.answer, first.middle, @pursuers, @dog.tile)
+  if Pursuer.of(sum.answer, place, @pace, daze_after_merger) is some(answer) {
     @pursuers.push(answer)
   }
 
-  @bursts.push(Burst { cause: :merger(sum), tile })
+  @bursts.push(Burst { cause: :merger(sum), place })
   @working.push(:merger(sum))
   spec line = @working[@working.size - 1]
   prove every item: working_spec.Item {
