@@ -11,7 +11,7 @@ const tick = 40ms
 
 // This runs again after every key or timer, so it changes the state only inside a handler.
 pub fn show(edit game: Game) {
-  late_arrow = split_arrow.intercept()
+  mended_arrow = split_arrow.intercept()
   ui.with_size((width, height) => {
     if width < columns or height < rows {
       if is_typed('q') { ui.quit() }
@@ -23,8 +23,7 @@ pub fn show(edit game: Game) {
       )
     }
 
-    handle_keys(edit game)
-    if late_arrow is some(direction) { game.steer(direction) }
+    handle_keys(edit game, mended_arrow)
     if ui.every("tick", tick) { game.tick() }
     ui.canvas((edit frame) => {
       var screen = current_screen(game)
@@ -60,7 +59,8 @@ fn draw_question(edit frame: Frame) {
   frame.put((columns - question.size) / 2, rows - 1, question, Style { reverse: true, bold: true })
 }
 
-fn handle_keys(edit game: Game) {
+// `mended_arrow` is the split arrow that this key has finished, if any.
+fn handle_keys(edit game: Game, mended_arrow: Direction?) {
   // Only a y, in answer to a question that was already there, ends an unfinished game.
   claim before ui.quit() {
     old game.phase is :finished or (old game.is_asking_to_quit and is_typed('y') returned true)
@@ -72,7 +72,7 @@ fn handle_keys(edit game: Game) {
     if game.phase is :finished { ui.quit() } else { game.ask_to_quit() }
   }
 
-  if pressed_direction() is some(direction) { game.steer(direction) }
+  if (mended_arrow else pressed_direction()) is some(direction) { game.steer(direction) }
   if ui.is_pressed(:char(' ')) { game.toggle_pause() }
   if ui.is_pressed(:char('?')) { game.toggle_answer() }
   if ui.is_pressed(:enter) { game.go_on() }
