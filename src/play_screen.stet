@@ -5,10 +5,10 @@ import ./chase
 import ./chasing { Pace, Rule }
 import ./game { Game, Phase }
 import ./scene
+import ./screen { BottomRow, Screen, columns, rows }
 import ./working_line { WorkingLine }
 
-pub const columns = 80
-pub const rows = 24
+const tip_row = rows - 2
 
 const margin_left = scene.columns + 3
 const margin_width = columns - margin_left
@@ -16,7 +16,12 @@ const margin_width = columns - margin_left
 const heading = Style { bold: true, underline: true }
 const faint = Style { dim: true }
 
-pub fn draw(game: Game) -> Frame {
+const keys = BottomRow {
+  text: "arrows or WASD move · space pause · ? answer · r restart page · q quit",
+  style: faint,
+}
+
+pub fn draw(game: Game) -> Screen {
   var frame = Frame.new((columns, rows))
   draw_header(edit frame, game)
   draw_walls(edit frame, game.chase.pace)
@@ -30,33 +35,28 @@ pub fn draw(game: Game) -> Frame {
 
   draw_rules(edit frame)
   draw_working(edit frame, game.chase.working)
-  if game.shows_answer {
-    draw_answer(edit frame, game.page.answer())
+  bottom_row = if game.shows_answer {
+    draw_answer(edit frame, game.page.answer()) else keys
   } else {
-    frame.put(0, rows - 2, game.page.tip, Style {})
-    draw_keys(edit frame)
+    frame.put(0, tip_row, game.page.tip, Style {})
+    keys
   }
 
-  frame
+  Screen { frame, bottom_row }
 }
 
-fn draw_keys(edit frame: Frame) {
-  keys = "arrows or WASD move · space pause · ? answer · r restart page · q quit"
-  frame.put(0, rows - 1, keys, faint)
-}
-
-// The sums that don't fit in the tip's row take the row of keys. Any two fit in a row.
-fn draw_answer(edit frame: Frame, answer: [Sum]) {
+// Draws the sums that fit in the tip's row, and returns any others. Any two fit in a row.
+fn draw_answer(edit frame: Frame, answer: [Sum]) -> BottomRow? {
   (label, ink) = ("Answer: ", Style { color: :cyan })
   var upper = answer.map(sum => sum.text()), lower = List<Text>()
   while label.size + upper.join(",  ").char_count() > columns {
     lower.insert(0, upper.pop() else panic("the label fits by itself"))
   }
 
-  frame.put(0, rows - 2, label + upper.join(",  "), ink)
-  if lower.is_empty() { return draw_keys(edit frame) }
+  frame.put(0, tip_row, label + upper.join(",  "), ink)
+  if lower.is_empty() { return none }
   frame.append(",", ink)
-  frame.put(label.size, rows - 1, lower.join(",  "), ink)
+  BottomRow { text: lower.join(",  "), style: ink, indent: label.size }
 }
 
 table banner(phase: Phase) -> Str? {

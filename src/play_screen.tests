@@ -41,7 +41,7 @@ data Picture { cells: List<List<Cell>> }
 
 fn Picture.of(game: Game) -> Picture {
   var cells = List<List<Cell>>()
-  for runs in draw(game).runs() {
+  for runs in draw(game).into_frame().runs() {
     var row = List<Cell>()
     for run in runs {
       for symbol in run.text.chars {

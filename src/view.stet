@@ -3,11 +3,15 @@ import extra/term_ui as ui
 import extra/tui { Frame, Style }
 import ./game { Game }
 import ./kitchen { Direction }
-import ./play_screen { columns, rows }
+import ./play_screen
+import ./screen { BottomRow, Screen, columns, rows }
 import ./sheet { Sheet }
 import ./split_arrow
 
 const tick = 40ms
+
+const quit_question =
+  BottomRow.centered(" Quit? y quits, n stays ", Style { reverse: true, bold: true })
 
 // This runs again after every key or timer, so it changes the state only inside a handler.
 pub fn show(edit game: Game) {
@@ -26,14 +30,14 @@ pub fn show(edit game: Game) {
     handle_keys(edit game, mended_arrow)
     if ui.every("tick", tick) { game.tick() }
     ui.canvas((edit frame) => {
-      var screen = current_screen(game)
-      if game.is_asking_to_quit { draw_question(edit screen) }
-      frame.put_frame((width - columns) / 2, (height - rows) / 2, screen)
+      var shown = current_screen(game)
+      if game.is_asking_to_quit { shown.bottom_row = quit_question }
+      frame.put_frame((width - columns) / 2, (height - rows) / 2, shown.into_frame())
     })
   })
 }
 
-fn current_screen(game: Game) -> Frame {
+fn current_screen(game: Game) -> Screen {
   match game.phase {
     // The last zero gets its moment before the page turns up.
     :cleared(_) if not game.chase.bursts.is_empty() => play_screen.draw(game)
@@ -44,19 +48,11 @@ fn current_screen(game: Game) -> Frame {
   }
 }
 
-fn sheet_screen(shown: Sheet, keys: Str) -> Frame {
+fn sheet_screen(shown: Sheet, keys: Str) -> Screen {
   var frame = Frame.new((columns, rows))
   paper = shown.draw()
   frame.put_frame((columns - paper.columns) / 2, 0, paper)
-  frame.put((columns - keys.char_count()) / 2, rows - 1, keys, Style {})
-  frame
-}
-
-// It takes the bottom row, where every screen has only its keys.
-fn draw_question(edit frame: Frame) {
-  question = " Quit? y quits, n stays "
-  frame.put(0, rows - 1, " ".repeat(columns), Style {})
-  frame.put((columns - question.size) / 2, rows - 1, question, Style { reverse: true, bold: true })
+  Screen { frame, bottom_row: BottomRow.centered(keys) }
 }
 
 // `mended_arrow` is the split arrow that this key has finished, if any.

@@ -3,14 +3,14 @@ import random
 import ./kitchen { Tile }
 import ./written
 
-type Screen { game: Game = Game.new(1, 1), session: ui.Session = ui.Session.new((80, 24)) }
+type Window { game: Game = Game.new(1, 1), session: ui.Session = ui.Session.new((80, 24)) }
 
-fn Screen.text(edit self) -> Text {
+fn Window.text(edit self) -> Text {
   @session.render((edit provider) => with ui.View = edit provider { show(edit @game) }).text()
 }
 
 // Types the keys, lets some ticks pass, and returns what's then on the screen.
-fn Screen.after(edit self, keys: Str, ticks: Int = 0) -> Text {
+fn Window.after(edit self, keys: Str, ticks: Int = 0) -> Text {
   @session.send_keys(keys)
   for _ in 0..ticks {
     _ = @text()
@@ -21,8 +21,8 @@ fn Screen.after(edit self, keys: Str, ticks: Int = 0) -> Text {
 }
 
 test "the kitchen has its furniture and the dog" {
-  var screen = Screen {}
-  expect screen.text().contains(each("fridge", "t·ble", "🐶"))  // A trail crosses the table.
+  var window = Window {}
+  expect window.text().contains(each("fridge", "t·ble", "🐶"))  // A trail crosses the table.
 }
 
 test "the arrows and WASD move the dog" {
@@ -37,50 +37,50 @@ test "the arrows and WASD move the dog" {
     ("d", 10, 12),
     ("\x1b[C", 10, 12),
   )
-  var screen = Screen {}
-  _ = screen.after(keys, 1)
-  expect screen.game.chase.dog.tile == Tile { x, y }
+  var window = Window {}
+  _ = window.after(keys, 1)
+  expect window.game.chase.dog.tile == Tile { x, y }
 }
 
 test "an arrow whose bytes come 200 ms apart is one step its own way" {
   (last, x, y) = each(("A", 9, 11), ("B", 9, 13), ("C", 10, 12), ("D", 8, 12))
   middle = each("[", "O")
   parts = each<List<Text>>(["\x1b{middle}", last], ["\x1b", middle + last], ["\x1b", middle, last])
-  var screen = Screen {}
-  for part in parts { _ = screen.after(part, 5) }
-  expect screen.game.chase.dog.tile == Tile { x, y }
+  var window = Window {}
+  for part in parts { _ = window.after(part, 5) }
+  expect window.game.chase.dog.tile == Tile { x, y }
 }
 
 test "a D that comes 200 ms after Esc is still a step right" {
-  var screen = Screen {}
-  for part in ["\x1b", "D"] { _ = screen.after(part, 5) }
-  expect screen.game.chase.dog.tile == Tile { x: 10, y: 12 }
+  var window = Window {}
+  for part in ["\x1b", "D"] { _ = window.after(part, 5) }
+  expect window.game.chase.dog.tile == Tile { x: 10, y: 12 }
 }
 
 test "a split arrow takes the question away, even if it began in a window that was too small" {
-  var screen = Screen {}
-  _ = screen.after("q")
-  screen.session.resize(each((80, 24), (79, 24)))
-  _ = screen.after("\x1b[", 5)
-  screen.session.resize((80, 24))
-  expect screen.text().contains(question) and not screen.after("D", 1).contains(question)
-  expect screen.game.chase.dog.tile == Tile { x: 8, y: 12 }
+  var window = Window {}
+  _ = window.after("q")
+  window.session.resize(each((80, 24), (79, 24)))
+  _ = window.after("\x1b[", 5)
+  window.session.resize((80, 24))
+  expect window.text().contains(question) and not window.after("D", 1).contains(question)
+  expect window.game.chase.dog.tile == Tile { x: 8, y: 12 }
 }
 
 test "the game's other keys work straight after the start of an arrow" {
   game = each_unfinished_game()
   key = each("q", "qy", " ", "?", "\r", "r")
-  var plain = Screen { game }, interrupted = Screen { game }
+  var plain = Window { game }, interrupted = Window { game }
   _ = interrupted.after(each("\x1b", "\x1b["))
   expect interrupted.after(key) == plain.after(key) and interrupted.game == plain.game
   expect interrupted.session.has_quit() == plain.session.has_quit()
 }
 
 test "any key in between, even one with no name, leaves the D a letter" {
-  var screen = Screen {}
+  var window = Window {}
   between = each("x", "\x0c", "\x1b[99~", "\x1b[200~x\x1b[201~")
-  for part in ["\x1b[", between, "D"] { _ = screen.after(part, 5) }
-  expect screen.game.chase.dog.tile == Tile { x: 10, y: 12 }
+  for part in ["\x1b[", between, "D"] { _ = window.after(part, 5) }
+  expect window.game.chase.dog.tile == Tile { x: 10, y: 12 }
 }
 
 // Which way the dog should go once `piece` has come, by itself, after the bytes in `earlier`.
@@ -104,8 +104,8 @@ test "however a link cuts up the keys, the dog goes where it was sent" (seed: In
   ends = ["A", "B", "C", "D", "[A", "OB", "[C", "OD", "\x1b[A", "\x1bOD"]
   others = ["w", "a", "s", "d", "o", "x", "\t", "\x1bw", "\x1bD", "\x1b[1;2D", "\x1b[15~"]
 
-  var rng = random.new(seed), screen = Screen {}, expected = Game.new(1, 1), sent = ""
-  _ = screen.text()
+  var rng = random.new(seed), window = Window {}, expected = Game.new(1, 1), sent = ""
+  _ = window.text()
   for _ in 0..30 {
     piece: Str = match rng.below(5) {
       0 | 1 => starts[rng.below(starts.size)]
@@ -116,77 +116,77 @@ test "however a link cuts up the keys, the dog goes where it was sent" (seed: In
     if meant_direction(sent, piece) is some(direction) { expected.steer(direction) }
     sent.add(piece)
     for _ in 0..2 { expected.tick() }
-    _ = screen.after(piece, 2)
-    expect screen.game.chase.dog == expected.chase.dog and screen.game == expected
+    _ = window.after(piece, 2)
+    expect window.game.chase.dog == expected.chase.dog and window.game == expected
   }
 }
 
 test "every page's rules, tip and answer fit on the screen" {
-  var screen = Screen { game: Game.new(each(0..10), each(1..=10)) }
-  text = screen.text()
-  expect text.contains(screen.game.page.tip) and text.contains(screen.game.page.title)
+  var window = Window { game: Game.new(each(0..10), each(1..=10)) }
+  text = window.text()
+  expect text.contains(window.game.page.tip) and text.contains(window.game.page.title)
   expect text.contains("odd  short way first") and text.contains("The sign's carrier")
-  answer = screen.after("?")
-  expect screen.game.page.answer().all(sum => answer.contains(sum.text()))
-  expect screen.after("?") == text
+  answer = window.after("?")
+  expect window.game.page.answer().all(sum => answer.contains(sum.text()))
+  expect window.after("?") == text
 }
 
 test "space pauses, and r starts the page again" {
-  var screen = Screen {}
-  expect screen.text().contains("Have a think")
-  _ = screen.after("a", 30)
-  paused = screen.after(" ")
-  expect paused.contains("Paused") and screen.after("", 30) == paused
-  _ = screen.after("r")
-  expect screen.game == Game.new(1, 1)
+  var window = Window {}
+  expect window.text().contains("Have a think")
+  _ = window.after("a", 30)
+  paused = window.after(" ")
+  expect paused.contains("Paused") and window.after("", 30) == paused
+  _ = window.after("r")
+  expect window.game == Game.new(1, 1)
 }
 
 test "Enter brings back a dog who was eaten" {
-  var screen = Screen {}
-  expect screen.after("a", 500).contains("ate the dog")
-  expect screen.after("\r").contains("♥ ♥ ♥")
+  var window = Window {}
+  expect window.after("a", 500).contains("ate the dog")
+  expect window.after("\r").contains("♥ ♥ ♥")
 }
 
 test "a window that's too small pauses the chase" {
-  var screen = Screen {}
-  _ = screen.after("a", 5)
-  screen.session.resize(each((79, 24), (80, 23)))
-  expect screen.after("a", 500).contains("Enlarge the window")
-  screen.session.resize((120, 40))
-  expect screen.text().contains("Paused") and screen.game.chase.lives == 3
+  var window = Window {}
+  _ = window.after("a", 5)
+  window.session.resize(each((79, 24), (80, 23)))
+  expect window.after("a", 500).contains("Enlarge the window")
+  window.session.resize((120, 40))
+  expect window.text().contains("Paused") and window.game.chase.lives == 3
 }
 
 test "a bite is shown for a moment" {
-  var screen = Screen {}
-  _ = screen.after("a")
-  while screen.game.chase.lives == 3 { _ = screen.after("", 1) }
-  expect screen.text().contains("CHOMP!") and screen.text().contains("♥ ♥ ·   ★")
-  expect not screen.after("", 31).contains("CHOMP!")
+  var window = Window {}
+  _ = window.after("a")
+  while window.game.chase.lives == 3 { _ = window.after("", 1) }
+  expect window.text().contains("CHOMP!") and window.text().contains("♥ ♥ ·   ★")
+  expect not window.after("", 31).contains("CHOMP!")
 }
 
 test "a bite just after a merger doesn't turn its sum into a wrong one" {
-  var screen = Screen { game: Game.new(14, 6) }
-  text = screen.after("w", 144)
-  expect screen.game.chase.working.map(line => line.text()) == ["3 − 8 = -5"]
+  var window = Window { game: Game.new(14, 6) }
+  text = window.after("w", 144)
+  expect window.game.chase.working.map(line => line.text()) == ["3 − 8 = -5"]
   expect text.contains("CHOMP!") and text.count("8 = -5") == text.count("3 − 8 = -5")
 }
 
 test "no keys make the screen panic, at any size" (seed: Int, choices: List<u8>, size: (u8, u8)) {
-  var screen = Screen { game: Game.new(seed, 1 + seed.floor_mod(10)) }
+  var window = Window { game: Game.new(seed, 1 + seed.floor_mod(10)) }
   for choice in choices.first_items(20) {
     key = ["w", "a", "s", "d", " ", "?", "\r", "r", "q", "n"][choice % 10]
-    _ = screen.after(key, choice / 10 % 5)
+    _ = window.after(key, choice / 10 % 5)
   }
 
-  screen.session.resize((size.0, size.1))
-  expect screen.after("qy") succeeds
-  expect screen.session.has_quit()
+  window.session.resize((size.0, size.1))
+  expect window.after("qy") succeeds
+  expect window.session.has_quit()
 }
 
 // The tests of play_screen say that what's drawn is true. This one pins the words and the layout.
 test "the whole screen, just after a merger" {
-  var screen = Screen { game: Game.new(1, 8) }
-  expect screen.after("s", 100) == """
+  var window = Window { game: Game.new(1, 8) }
+  expect window.after("s", 100) == """
     The Homework Is Hungry   Page 8 of 10: Show your working     ♥ ♥ ♥   ★ 0
     ╭─────────────────────────────────────────────────────────╮
     ││       │            │    sink     │            │       ││ How they chase
@@ -215,22 +215,22 @@ test "the whole screen, just after a merger" {
 }
 
 test "a cleared page's working comes up once the last zero has had its moment, and stays" {
-  var screen = Screen { game: Game.new(84, 1) }
-  _ = screen.after("w")
-  while screen.game.phase is :running { _ = screen.after("", 1) }
-  expect screen.text().contains("All gone!")
+  var window = Window { game: Game.new(84, 1) }
+  _ = window.after("w")
+  while window.game.phase is :running { _ = window.after("", 1) }
+  expect window.text().contains("All gone!")
 
-  paper = screen.after("", 31)
+  paper = window.after("", 31)
   expect [
     "Page 1: Taking away",
     "4 − 4 = 0",
     "★★★  Full marks.",
     "Enter turns the page · r does it again · q quits",
   ].all(text => paper.contains(text))
-  expect screen.after("a ", 100) == paper
+  expect window.after("a ", 100) == paper
 
   // The stars carry over to the next page.
-  expect screen.after("\r").lines()[0].ends_with("♥ ♥ ♥   ★ 3")
+  expect window.after("\r").lines()[0].ends_with("♥ ♥ ♥   ★ 3")
 }
 
 const question = "Quit? y quits, n stays"
@@ -239,48 +239,48 @@ const question = "Quit? y quits, n stays"
 fn above_keys(text: Str) -> Text { text.lines()[..23].join("\n") }
 
 test "q pauses the chase and asks, however often it's pressed, and n leaves it paused" {
-  var screen = Screen {}
-  running = screen.after("a", each(0, 5))
-  chase = copy screen.game.chase
-  asking = screen.after("qqqqq")
+  var window = Window {}
+  running = window.after("a", each(0, 5))
+  chase = copy window.game.chase
+  asking = window.after("qqqqq")
   expect asking.lines()[23].trim() == question and asking.lines()[..21] == running.lines()[..21]
-  expect screen.after("", 750) == asking and not screen.session.has_quit()
-  expect screen.game.chase == chase and chase.lives == 3
+  expect window.after("", 750) == asking and not window.session.has_quit()
+  expect window.game.chase == chase and chase.lives == 3
 
-  paused = screen.after("n", 30)
+  paused = window.after("n", 30)
   expect paused.contains("Paused") and not paused.contains(question)
-  expect above_keys(paused) == above_keys(asking) and screen.game.chase == chase
+  expect above_keys(paused) == above_keys(asking) and window.game.chase == chase
 }
 
 test "a move takes the question away and carries the chase on, and y then does nothing" {
-  var screen = Screen {}
-  _ = screen.after("a", 5)
-  expect not screen.after("qw", 1).contains(question)
-  expect screen.game.chase.dog.tile == Tile { x: 8, y: 11 } and screen.game.phase is :running
-  _ = screen.after("y", 1)
-  expect screen.game.phase is :running and not screen.session.has_quit()
+  var window = Window {}
+  _ = window.after("a", 5)
+  expect not window.after("qw", 1).contains(question)
+  expect window.game.chase.dog.tile == Tile { x: 8, y: 11 } and window.game.phase is :running
+  _ = window.after("y", 1)
+  expect window.game.phase is :running and not window.session.has_quit()
 }
 
 test "before the first move, capitals ask and answer too" {
-  var screen = Screen {}
-  waiting = screen.text()
-  expect screen.after("Q", 5).contains(question)
-  expect screen.after("N", 5) == waiting and screen.game == Game.new(1, 1)
-  _ = screen.after("qY")
-  expect screen.session.has_quit()
+  var window = Window {}
+  waiting = window.text()
+  expect window.after("Q", 5).contains(question)
+  expect window.after("N", 5) == waiting and window.game == Game.new(1, 1)
+  _ = window.after("qY")
+  expect window.session.has_quit()
 }
 
 test "the question stays while a cleared page's sheet comes up, and Enter turns the page" {
-  var screen = Screen { game: Game.new(84, 1) }
-  _ = screen.after("w")
-  while screen.game.phase is :running { _ = screen.after("", 1) }
-  asking = screen.after("q")
+  var window = Window { game: Game.new(84, 1) }
+  _ = window.after("w")
+  while window.game.phase is :running { _ = window.after("", 1) }
+  asking = window.after("q")
   expect asking.contains("All gone!") and asking.contains(question)
 
-  paper = screen.after("", 31)
+  paper = window.after("", 31)
   expect ["4 − 4 = 0", "★★★  Full marks.", question].all(text => paper.contains(text))
 
-  next = screen.after("\r")
+  next = window.after("\r")
   expect next.lines()[0].contains("Page 2 of 10") and next.lines()[0].ends_with("★ 3")
   expect next.contains("Have a think") and not next.contains(question)
 }
@@ -310,77 +310,77 @@ fn each_unfinished_game() -> Game {
 test "after q, any other key of the game's does what it would have done after n" {
   game = each_unfinished_game()
   key = each("w", "A", "\x1b[B", "\x1b[C", " ", "?", "\r", "r")
-  var direct = Screen { game }, after_n = Screen { game }
+  var direct = Window { game }, after_n = Window { game }
   text = direct.after("q{key}", 2)
   expect text == after_n.after("qn{key}", 2) and direct.game == after_n.game
   expect not text.contains(question) and not direct.session.has_quit()
 }
 
 test "the question hides only the keys, and stays through q and keys that aren't the game's" {
-  var screen = Screen { game: each_unfinished_game() }
-  asking = screen.after("q")
-  asked = copy screen.game
-  expect screen.after(each("q", "Q", "x", "\t")) == asking and screen.game == asked
-  expect asking.lines()[23].trim() == question and not screen.session.has_quit()
-  expect above_keys(screen.after("n")) == above_keys(asking)
-  _ = screen.after("qy")
-  expect screen.session.has_quit()
+  var window = Window { game: each_unfinished_game() }
+  asking = window.after("q")
+  asked = copy window.game
+  expect window.after(each("q", "Q", "x", "\t")) == asking and window.game == asked
+  expect asking.lines()[23].trim() == question and not window.session.has_quit()
+  expect above_keys(window.after("n")) == above_keys(asking)
+  _ = window.after("qy")
+  expect window.session.has_quit()
 }
 
 test "with no question showing, y and n do nothing" {
   game = each_unfinished_game()
-  var screen = Screen { game }
-  _ = screen.after(each("y", "Y", "n", "N"))
-  expect screen.game == game and not screen.session.has_quit()
+  var window = Window { game }
+  _ = window.after(each("y", "Y", "n", "N"))
+  expect window.game == game and not window.session.has_quit()
 }
 
 test "q quits at once in a window that's too small, and only there" {
   (size, quits) =
     each(((79, 24), true), ((80, 23), true), ((0, 0), true), ((80, 24), false), ((120, 40), false))
-  var screen = Screen { session: ui.Session.new(each((79, 24), (80, 24))) }
-  if each(false, true) { _ = screen.text() }  // The key may come before the first frame.
-  screen.session.resize(size)
-  _ = screen.after("q")
-  expect screen.session.has_quit() == quits
+  var window = Window { session: ui.Session.new(each((79, 24), (80, 24))) }
+  if each(false, true) { _ = window.text() }  // The key may come before the first frame.
+  window.session.resize(size)
+  _ = window.after("q")
+  expect window.session.has_quit() == quits
 }
 
 test "a window that's too small hides the question until it's enlarged" {
-  var screen = Screen {}
-  asking = screen.after("aq")
-  screen.session.resize((79, 24))
-  expect not screen.after(each("y", "n", "w"), 5).contains(question)
-  screen.session.resize((80, 24))
-  expect screen.text() == asking and not screen.session.has_quit()
+  var window = Window {}
+  asking = window.after("aq")
+  window.session.resize((79, 24))
+  expect not window.after(each("y", "n", "w"), 5).contains(question)
+  window.session.resize((80, 24))
+  expect window.text() == asking and not window.session.has_quit()
 }
 
 test "a page that was set at home shows its sum in place of a tip" {
-  var screen = Screen { game: game.set_at_home(["7 x 8 =", "2 + 3 * 4 = 14", "3+4-7"]) }
-  lines = screen.text().lines().map(row => "{row}")
+  var window = Window { game: game.set_at_home(["7 x 8 =", "2 + 3 * 4 = 14", "3+4-7"]) }
+  lines = window.text().lines().map(row => "{row}")
   expect lines[0].contains("Page 1 of 3: Set at home") and lines[22] == "7 x 8"
-  expect screen.after("?").lines()[22] == "Answer: 7 × 8 = 56,  56 − 56 = 0"
+  expect window.after("?").lines()[22] == "Answer: 7 × 8 = 56,  56 − 56 = 0"
 }
 
 test "a long answer takes the row of keys too, until the question needs it" {
-  var screen = Screen { game: game.set_at_home(["-9999 x 99 + -9999 - 99"]) }
-  before = screen.text()
-  answer = screen.after("?")
+  var window = Window { game: game.set_at_home(["-9999 x 99 + -9999 - 99"]) }
+  before = window.text()
+  answer = window.after("?")
   expect answer.lines()[..22] == before.lines()[..22]
   expect answer.lines()[22..].join("\n") == """
     Answer: -9999 × 99 = -989901,  -989901 + (-9999) = -999900,
             -999900 − 99 = -999999,  -999999 − (-999999) = 0
     """
 
-  asking = screen.after("q")
+  asking = window.after("q")
   expect asking.lines()[23].trim() == question and above_keys(asking) == above_keys(answer)
-  expect screen.after("n") == answer and screen.after("?") == before
+  expect window.after("n") == answer and window.after("?") == before
 }
 
 test "any page's sum and whole answer fit, and hide none of the kitchen" (seed: Int) {
   var rng = random.new(seed)
   page = written.any_page(edit rng)
-  var screen = Screen { game: Game.new(seed, 1, :set_at_home([page])) }
-  before = screen.text()
-  answer = screen.after("?")
+  var window = Window { game: Game.new(seed, 1, :set_at_home([page])) }
+  before = window.text()
+  answer = window.after("?")
   expect before.lines()[22] == page.tip and answer.lines()[..22] == before.lines()[..22]
 
   whole = "Answer: {page.answer().map(sum => sum.text()).join(",  ")}"
@@ -394,14 +394,14 @@ test "any page's sum and whole answer fit, and hide none of the kitchen" (seed: 
 const gentle_wall = "╭─────────────────────────Gentle──────────────────────────╮"
 
 test "before the first move, a gentle screen differs only by the word in its top wall" {
-  var usual = Screen { game: Game.new(84, 1) }
-  var gentle = Screen { game: Game.new(84, 1, pace: :gentle) }
+  var usual = Window { game: Game.new(84, 1) }
+  var gentle = Window { game: Game.new(84, 1, pace: :gentle) }
   expect gentle.text().lines()[1] == gentle_wall
   expect gentle.text().replace("Gentle", "──────") == usual.text()
 }
 
 test "Gentle shows whenever the kitchen does, on the next page too" {
-  var screen = Screen { game: Game.new(84, 1, pace: :gentle) }
+  var window = Window { game: Game.new(84, 1, pace: :gentle) }
   for (keys, ticks, sight) in [
     ("w", 5, "Page 1 of 10"),
     (" ", 0, "Paused"),
@@ -411,23 +411,23 @@ test "Gentle shows whenever the kitchen does, on the next page too" {
     ("\r", 0, "Page 2 of 10"),
     ("a", 1000, "ate the dog"),
   ] {
-    text = screen.after(keys, ticks)
+    text = window.after(keys, ticks)
     expect text.contains(sight) and text.lines()[1] == gentle_wall
   }
 }
 
 test "a caption is centered over its answer, and not over the tile where the merger was" {
-  var screen = Screen { game: Game.new(3020, 5) }
-  expect not screen.after("\x1b[A", 6440 / 40).contains("45 × 5 = 225")
-  text = screen.after("", 1)
-  expect screen.game.chase.pursuers[1].middle == Tile { x: 11, y: 11 }
+  var window = Window { game: Game.new(3020, 5) }
+  expect not window.after("\x1b[A", 6440 / 40).contains("45 × 5 = 225")
+  text = window.after("", 1)
+  expect window.game.chase.pursuers[1].middle == Tile { x: 11, y: 11 }
   expect position_of("45 × 5 = 225", text) == (29, 11)
 }
 
 test "a school report of 30 pages has two columns" {
-  var screen = Screen { game: game.set_at_home(List.filled(30, "4-4"), seed: 37, number: 30) }
-  expect screen.after("\x1b[A", 500).contains("Good dog!")
-  report = screen.after("\r")
+  var window = Window { game: game.set_at_home(List.filled(30, "4-4"), seed: 37, number: 30) }
+  expect window.after("\x1b[A", 500).contains("Good dog!")
+  report = window.after("\r")
   for (left, right) in [("Page  1  ☆☆☆", "Page 16  ☆☆☆"), ("Page 15  ☆☆☆", "Page 30  ★★★")] {
     (column, row) = position_of(left, report)
     expect position_of(right, report) == (column + 24, row)
@@ -435,14 +435,14 @@ test "a school report of 30 pages has two columns" {
 }
 
 test "a whole arrow that arrives together with an Esc does nothing" {
-  var screen = Screen {}
-  expect screen.after("\x1b\x1b[D", 5).contains("Have a think")
-  expect screen.game.chase.dog.tile == Tile { x: 9, y: 12 } and screen.game == Game.new(1, 1)
+  var window = Window {}
+  expect window.after("\x1b\x1b[D", 5).contains("Have a think")
+  expect window.game.chase.dog.tile == Tile { x: 9, y: 12 } and window.game == Game.new(1, 1)
 }
 
 test "the game is in the middle of a large window" {
-  var screen = Screen { session: ui.Session.new((120, 40)) }
-  expect position_of("The Homework Is Hungry", screen.text()) == (20, 8)
+  var window = Window { session: ui.Session.new((120, 40)) }
+  expect position_of("The Homework Is Hungry", window.text()) == (20, 8)
 }
 
 // The column and the row where these words first start.
