@@ -10,6 +10,8 @@ import ./working_line { WorkingLine }
 
 const tip_row = rows - 2
 
+const margin_top = 2
+const margin_height = tip_row - margin_top
 const margin_left = scene.columns + 3
 const margin_width = columns - margin_left
 
@@ -33,8 +35,7 @@ pub fn draw(game: Game) -> Screen {
     })
   }
 
-  draw_rules(edit frame)
-  draw_working(edit frame, game.chase.working)
+  draw_margin(edit frame, game.chase.working)
   bottom_row = if game.shows_answer {
     draw_answer(edit frame, game.page.answer()) else keys
   } else {
@@ -85,22 +86,37 @@ fn draw_walls(edit frame: Frame, pace: Pace) {
   }
 }
 
-fn draw_rules(edit frame: Frame) {
-  frame.put(margin_left, 2, "How they chase", heading)
-  for at, rule in Rule.all {
-    frame.put(margin_left, 3 + at, rule.who.pad_end(4), scene.number_style(rule))
-    frame.append(" {rule.how}", Style {})
+// The rules come first, and the working has the rows that they leave.
+fn draw_margin(edit frame: Frame, working: [WorkingLine]) {
+  rules = rule_rows()
+  for at, row in rules + working_rows(working, margin_height - rules.size) {
+    frame.put_row(margin_left, margin_top + at, row)
   }
-
-  frame.put(margin_left, 6, "Larger is slower.", Style {})
-  frame.put(margin_left, 7, "When two touch", heading)
-  merger = "The sign's carrier goes first. If both carry, the greater."
-  tie = "If equal, − beats ×, and × beats +."
-  draw_in_margin(edit frame, 8, [Run { text: merger }, Run { text: tie }], 5)
 }
 
-fn draw_working(edit frame: Frame, working: [WorkingLine]) {
-  frame.put(margin_left, 13, "Working", heading)
+type Row = List<Run>
+
+fn row_of(text: Str, style: Style = Style {}) -> Row { [Run { text, style }] }
+
+fn wrapped(paragraphs: [Run]) -> List<Row> {
+  paragraphs.flat_map(paragraph => tui.wrap([paragraph], margin_width))
+}
+
+fn rule_rows() -> List<Row> {
+  var shown: List<Row> = [row_of("How they chase", heading)]
+  for rule in Rule.all {
+    shown.push(row_of(rule.who.pad_end(4), scene.number_style(rule)) + row_of(" {rule.how}"))
+  }
+
+  shown.push(row_of("Larger is slower."))
+  shown.push(row_of("When two touch", heading))
+  merger = "The sign's carrier goes first. If both carry, the greater."
+  tie = "If equal, − beats ×, and × beats +."
+  shown + wrapped([Run { text: merger }, Run { text: tie }])
+}
+
+// If the working doesn't all fit under its heading, the latest of it is shown.
+fn working_rows(working: [WorkingLine], height: Size) -> List<Row> {
   goal = "Lure the numbers over signs and into each other, until they all cancel to zero. Don't get bitten!"
   paragraphs = if working.is_empty() {
     [Run { text: goal, style: faint }]
@@ -108,7 +124,7 @@ fn draw_working(edit frame: Frame, working: [WorkingLine]) {
     working.map(line => Run { text: line.text(), style: line_style(line) })
   }
 
-  draw_in_margin(edit frame, 14, paragraphs, 8)
+  [row_of("Working", heading)] + wrapped(paragraphs).last_items(height - 1)
 }
 
 fn line_style(line: WorkingLine) -> Style {
@@ -116,10 +132,4 @@ fn line_style(line: WorkingLine) -> Style {
     :merger(sum) => Style { color: if sum.answer.is_zero() { :green } else { :usual } }
     :extra_twin(_) | :extra_minus => Style { color: :red }
   }
-}
-
-// If the paragraphs don't all fit, the latest are shown.
-fn draw_in_margin(edit frame: Frame, top: Int, paragraphs: [Run], height: Size) {
-  lines = paragraphs.flat_map(paragraph => tui.wrap([paragraph], margin_width))
-  for at, line in lines.last_items(height) { frame.put_row(margin_left, top + at, line) }
 }

@@ -11,7 +11,7 @@ import ./pursuer { Pursuer, pursuer_at }
 // The rows under the heading "Working", without the blank ones at the end.
 fn margin(working: [WorkingLine]) -> List<Text> {
   var frame = Frame.new((columns, rows))
-  draw_working(edit frame, working)
+  draw_margin(edit frame, working)
   (_, some(below)) = frame.text().cut_text("Working") else panic("it has no heading")
   below.trim().lines().map(line => "{line.trim()}")
 }
