@@ -57,15 +57,19 @@ fn run_on_screen(edit game: Game) -> ui.Ending {
   ending
 }
 
-// The game's screen is gone once it ends, so the working is left in the terminal to keep.
-fn print_working(game: Game, sums: cli.File?) {
+// The game's screen is gone once it ends, so its results are left in the terminal to keep.
+fn print_results(game: Game, sums: cli.File?) {
   if game.marked.is_empty() { return }
   for page in game.marked { Console.print(sheet.working(page).text()) }
   if game.phase is :finished { Console.print(sheet.report(game).text()) }
+  line = "To get the same homework again, use {options_to_paste(game, sums)}\n"
+  Stdout.write(system.raw_name_bytes(line))  // The file's name may not be UTF-8.
+}
+
+fn options_to_paste(game: Game, sums: cli.File?) -> Text {
   sums_option = if sums is some(file) { "--sums {as_shell_word(file.text())} " } else { "" }
   pace_option = if game.chase.pace is :gentle { " --gentle" } else { "" }
-  line = "To get the same homework again, use {sums_option}--seed {game.seed}{pace_option}\n"
-  Stdout.write(system.raw_name_bytes(line))  // The file's name may not be UTF-8.
+  "{sums_option}--seed {game.seed}{pace_option}"
 }
 
 const needs_no_quotes =
@@ -100,7 +104,7 @@ fn main() -> u8 {
     return io.report(1, "homework: can't use the terminal: {e}")
   }
 
-  print_working(game, options.sums)
+  print_results(game, options.sums)
   match ending {
     :quit => 0
     :interrupted => 130  // as a shell reports Ctrl-C
