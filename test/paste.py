@@ -1,17 +1,11 @@
 #!/usr/bin/env python3
 """Pastes the last line of the built program, $PROGRAM, into real shells, for every kind of name."""
-import fcntl
 import os
-import pty
-import select
-import struct
 import subprocess
 import tempfile
-import termios
-import time
 from concurrent.futures import ThreadPoolExecutor
 
-program = os.path.abspath(os.environ["PROGRAM"])
+from pseudo_terminal import Game, program
 
 marks = [bytes([code]) for code in range(1, 128) if not chr(code).isalnum() and chr(code) != "/"]
 names = [mark + b"7" + mark + b"8" for mark in marks]
@@ -20,37 +14,19 @@ names.append("café".encode("latin-1"))  # A name needn't be UTF-8.
 
 
 def printed_options(name, folder):
-    keyboard, terminal = pty.openpty()
-    fcntl.ioctl(terminal, termios.TIOCSWINSZ, struct.pack("4H", 24, 80, 0, 0))
-    modes = termios.tcgetattr(terminal)
-    modes[1] &= ~termios.OPOST  # Otherwise a line break in a name would gain a carriage return.
-    termios.tcsetattr(terminal, termios.TCSANOW, modes)
-    unread = b""
-
-    def read_until(text):
-        nonlocal unread
-        deadline = time.monotonic() + 60
-        while text not in unread:
-            assert time.monotonic() < deadline, f"it didn't show {text!r}, but {unread[-2000:]!r}"
-            if select.select([keyboard], [], [], 1)[0]:
-                unread += os.read(keyboard, 4096)
-        before, unread = unread.split(text, 1)
-        return before + text
-
     # With this seed, one step down lures the twins together, so no key needs timing.
-    command = [program, b"--sums=" + name, "--seed", "61"]
-    game = subprocess.Popen(command, stdin=terminal, stdout=terminal, cwd=folder)
-    try:
-        read_until(b"Page 1 of 1")
-        os.write(keyboard, b"s")
-        read_until(b"All gone!")
-        os.write(keyboard, b"qy")
-        read_until(b"To get the same homework again, use ")
-        options = read_until(b" --seed 61\n")
-        assert game.wait(timeout=60) == 0
+    arguments = [b"--sums=" + name, "--seed", "61"]
+
+    # The output is raw, since a line break in a name would otherwise gain a carriage return.
+    with Game(arguments, folder, patience=60, raw_output=True) as game:
+        game.wait_for("Page 1 of 1")
+        game.press("s")
+        game.wait_for("All gone!")
+        game.press("qy")
+        game.wait_for("To get the same homework again, use ")
+        options = game.wait_for(" --seed 61\n")
+        assert game.exit_status() == 0
         return options
-    finally:
-        game.kill()
 
 
 def can_be_pasted(name):
