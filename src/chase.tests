@@ -1,6 +1,7 @@
 import ./model { Loose, Model, Spot }
 import ./pages { PageNumber }
 import ./pursuer { number_at, sign_at }
+import ./random_dog { RandomDog }
 import ./written
 
 fn Chase.wait(edit self, ticks: Int) {
@@ -305,13 +306,11 @@ test "a huge answer waits and steps as usual in a gentle chase" {
 fn watch(number: PageNumber, seed: Int, check: fn(Chase, Chase)) {
   var rng = random.new(seed)
   var chase = Chase.new(pages.write(number, edit rng), edit rng)
-  var key: Direction? = none
+  var player = RandomDog { rng }
   for _ in 0..1500 {
-    if rng.chance(0.1) { key = Direction.all.get(rng.below(6)) }
-    if key is some(direction) { chase.steer(direction) }
     chase.lives = max_lives  // Otherwise most runs would end before their first merger.
     before = copy chase
-    chase.tick()
+    player.run(edit chase, ticks: 1)
     check(before, chase)
   }
 }
@@ -384,8 +383,8 @@ fn loose(token: Token) -> Loose { Loose { sign: token.sign, home: spot(token.hom
 fn value(each: Pursuer) -> Int { each.number.to_int() else panic("it fits in an Int") }
 
 // Runs about at random, with the model alongside, and compares the two after each tick.
-fn expect_to_match_model(take start: Chase, ticks: Int, edit rng: Rng) {
-  var chase = start, key: Direction? = none
+fn expect_to_match_model(take start: Chase, ticks: Int, take rng: Rng) {
+  var chase = start, player = RandomDog { rng }
   is_gentle = chase.pace is :gentle
   var plain = Model {
     is_gentle,
@@ -396,9 +395,7 @@ fn expect_to_match_model(take start: Chase, ticks: Int, edit rng: Rng) {
   }
 
   for _ in 0..ticks {
-    if rng.chance(0.1) { key = Direction.all.get(rng.below(6)) }
-    if key is some(direction) { chase.steer(direction) }
-    chase.tick()
+    player.run(edit chase, ticks: 1)
     plain.tick(spot(chase.dog.tile))
 
     expect chase.lines() == plain.working and chase.lives == plain.lives
@@ -419,7 +416,7 @@ fn expect_to_match_model(take start: Chase, ticks: Int, edit rng: Rng) {
 test "a page goes just as the model does" (number: PageNumber, seed: Int) {
   var rng = random.new(seed)
   chase = Chase.new(pages.write(number, edit rng), edit rng, each(Pace.all))
-  expect_to_match_model(chase, 1000, edit rng)
+  expect_to_match_model(chase, 1000, rng)
 }
 
 fn any_tile(edit rng: Rng) -> Tile { Tile { x: rng.below(19), y: rng.below(19) } }
@@ -444,7 +441,7 @@ pub fn crowded_kitchen(edit rng: Rng, pace: Pace = :usual) -> Chase {
 test "a crowded kitchen goes just as the model does" (seed: Int) {
   var rng = random.new(seed)
   chase = crowded_kitchen(edit rng, each(Pace.all))
-  expect_to_match_model(chase, 400, edit rng)
+  expect_to_match_model(chase, 400, rng)
 }
 
 // Lays out a page that was set at home, and checks that everything starts in the clear.

@@ -7,6 +7,7 @@ import ./kitchen { Direction, Tile }
 import ./pages { PageNumber }
 import ./player
 import ./pursuer { Pursuer, pursuer_at }
+import ./random_dog { RandomDog }
 
 // The rows under the heading "Working", without the blank ones at the end.
 fn margin(working: [WorkingLine]) -> List<Text> {
@@ -123,12 +124,11 @@ test "each kind of number has its own color" {
 
 // Runs about at random, and now and then calls `check` with the chase and its picture.
 fn watch(number: PageNumber, seed: Int, check: fn(Chase, Picture)) {
-  var game = Game.new(seed, number), rng = random.new(seed)
+  var game = Game.new(seed, number), player = RandomDog { rng: random.new(seed) }
   for _ in 0..20 {
     check(game.chase, Picture.of(game))
-    direction = Direction.all[rng.below(4)]
-    for _ in 0..rng.below(30) {
-      game.steer(direction)
+    for _ in 0..15 {
+      if player.next_key() is some(direction) { game.steer(direction) }
       game.tick()
     }
   }

@@ -2,8 +2,8 @@ import big { Integer }
 import random
 import ./arithmetic { Sign }
 import ./chase { crowded_kitchen }
-import ./kitchen { Direction }
 import ./pursuer { number_at, pursuer_at, with_sign }
+import ./random_dog { RandomDog }
 
 // The rows of a kitchen that has only this number, on the tile (5, 4).
 fn picture(number: Integer, sign: Sign? = none) -> List<Text> {
@@ -73,11 +73,9 @@ test "a merger's sum is written beside it in full, even in a corner" {
 // Part of a sum can read as a wrong one, as 8 = -5 does.
 test "whatever is nearby, a caption is shown whole or not at all" (seed: Int) {
   var rng = random.new(seed)
-  var crowd = crowded_kitchen(edit rng)
+  var crowd = crowded_kitchen(edit rng), player = RandomDog { rng }
   for _ in 0..30 {
-    crowd.steer(Direction.all[rng.below(4)])
-    for _ in 0..4 { crowd.tick() }
-
+    player.run(edit crowd, ticks: 4)
     captions = crowd.working.map(line => " {line.text()} ") + [" CHOMP! "]
     for row in draw(crowd).runs() {
       for run in row {
