@@ -19,6 +19,11 @@ pub fn with_working(start: Game, working: List<WorkingLine>) -> Game {
   Game { ..start, chase: chase.with_working(start.chase, working) }
 }
 
+// With this seed, one step up clears the first page with full marks, so no other key needs timing.
+pub const one_step_seed = 84
+
+pub fn one_step_game(pace: Pace = :usual) -> Game { Game.new(one_step_seed, 1, pace: pace) }
+
 test "nothing moves before the first key, or in a pause" {
   var game = Game.new(1, 1)
   start = copy game.chase
@@ -173,7 +178,7 @@ fn Game.time_until(edit self, is_done: fn(Game) -> Bool) -> Int {
 
 test "a gentle page takes longer to clear, earns the same stars, and takes as long again" {
   (pace, ms) = each((Pace.gentle, 3600), (Pace.usual, 2400))
-  var game = Game.new(84, 1, pace: pace)
+  var game = one_step_game(pace)
   for _ in 0..2 {
     game.steer(:up)
     expect game.time_until(now => now.phase is not :running) == ms

@@ -2,6 +2,7 @@
 import sockets { FakeSignals }
 import system { FakeDisk, FakeEnv, FakeLog, FakeStdin, FakeStdout }
 import unix { FakeTerminal }
+import ./game { one_step_game, one_step_seed }
 import ./kitchen { Direction }
 import ./player
 
@@ -92,10 +93,10 @@ test "a cleared page's working is shown, and printed however the game ends" {
 
 test "every attempt that cleared a page is printed, in order, even after SIGTERM" {
   run_as_written()  // The keys only work if each comes on time.
-  Env.arguments = ["--seed", "84"]
+  Env.arguments = ["--seed", "{one_step_seed}"]
   var time = 1020ms
   for (number, next_key) in [(1, "r"), (1, "\r"), (2, "\r")] {
-    time = play_perfectly(Game.new(84, number), time)
+    time = play_perfectly(Game.new(one_step_seed, number), time)
     Stdin.after(time + 2s, next_key)
     time += 4s
   }
@@ -115,7 +116,7 @@ test "every attempt that cleared a page is printed, in order, even after SIGTERM
       4 + (-4) = 0
       ★★★  Full marks. Good dog!
 
-    To get the same homework again, use --seed 84
+    To get the same homework again, use --seed {one_step_seed}
 
     """
 }
@@ -136,7 +137,7 @@ test "quitting before the first move prints nothing" {
 
 test "an arrow works on a link that stalls in the middle of it" {
   run_as_written()  // The keys only work if each comes on time.
-  Env.arguments = ["--seed", "84"]
+  Env.arguments = ["--seed", "{one_step_seed}"]
   gap = each(0ms, 40ms, 60ms, 200ms, 1m)
   parts = each<List<Str>>(["\x1b[", "A"], ["\x1b", "[A"], ["\x1b", "O", "A"])
   for at, part in parts { Stdin.after(1s + gap * at, part) }
@@ -148,8 +149,8 @@ test "an arrow works on a link that stalls in the middle of it" {
 
 test "the working is printed after y, and after Ctrl-C at the question" {
   run_as_written()  // The keys only work if each comes on time.
-  Env.arguments = ["--seed", "84"]
-  var cleared = Game.new(84, 1), time = 1020ms
+  Env.arguments = ["--seed", "{one_step_seed}"]
+  var cleared = one_step_game(), time = 1020ms
   Stdin.after(time, "w")
   cleared.steer(:up)
   while cleared.phase is :running {
@@ -169,7 +170,7 @@ test "the working is printed after y, and after Ctrl-C at the question" {
       4 − 4 = 0
       ★★★  Full marks. Good dog!
 
-    To get the same homework again, use --seed 84
+    To get the same homework again, use --seed {one_step_seed}
 
     """
 }
@@ -287,7 +288,7 @@ test "the file's name is printed so that it can be pasted" {
 
 test "--gentle slows the chase, and is named after the seed" {
   run_as_written()  // The keys only work if each comes on time.
-  Env.arguments = ["--gentle", "--seed", "84"]
+  Env.arguments = ["--gentle", "--seed", "{one_step_seed}"]
   Stdin.after(1020ms, "w")
 
   // The page takes 3.6 s, so there's nothing to print just before that.
@@ -301,7 +302,7 @@ test "--gentle slows the chase, and is named after the seed" {
       4 − 4 = 0
       ★★★  Full marks. Good dog!
 
-    To get the same homework again, use --seed 84 --gentle
+    To get the same homework again, use --seed {one_step_seed} --gentle
 
     """
   expect screens.contains("Gentle") and printed == if is_cleared { working } else { "" }

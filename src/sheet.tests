@@ -46,8 +46,8 @@ test "the remark says what cost a star" {
 }
 
 test "the report gives each page its own stars" {
-  var played = Game.new(84, 1)
-  played.steer(:up)  // With this seed, that clears the page.
+  var played = game.one_step_game()
+  played.steer(:up)
   for _ in 0..600 { played.tick() }
   sheet = report(played)
   expect sheet.lines.size == 10 and sheet.lines[0] == "Page  1  ★★★"

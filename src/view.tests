@@ -1,5 +1,6 @@
 // A Session runs the view with no terminal.
 import random
+import ./game { one_step_game }
 import ./kitchen { Tile }
 import ./written
 
@@ -215,7 +216,7 @@ test "the whole screen, just after a merger" {
 }
 
 test "a cleared page's working comes up once the last zero has had its moment, and stays" {
-  var window = Window { game: Game.new(84, 1) }
+  var window = Window { game: one_step_game() }
   _ = window.after("w")
   while window.game.phase is :running { _ = window.after("", 1) }
   expect window.text().contains("All gone!")
@@ -271,7 +272,7 @@ test "before the first move, capitals ask and answer too" {
 }
 
 test "the question stays while a cleared page's sheet comes up, and Enter turns the page" {
-  var window = Window { game: Game.new(84, 1) }
+  var window = Window { game: one_step_game() }
   _ = window.after("w")
   while window.game.phase is :running { _ = window.after("", 1) }
   asking = window.after("q")
@@ -289,7 +290,7 @@ type Stage = waiting | running | paused | eaten | all_gone | sheet
 
 fn each_unfinished_game() -> Game {
   stage = each(Stage.all)
-  var game = Game.new(if stage is :all_gone | :sheet { 84 } else { 1 }, 1)
+  var game = if stage is :all_gone | :sheet { one_step_game() } else { Game.new(1, 1) }
   match stage {
     :waiting => {}
     :running | :paused | :eaten => {
@@ -394,14 +395,14 @@ test "any page's sum and whole answer fit, and hide none of the kitchen" (seed: 
 const gentle_wall = "╭─────────────────────────Gentle──────────────────────────╮"
 
 test "before the first move, a gentle screen differs only by the word in its top wall" {
-  var usual = Window { game: Game.new(84, 1) }
-  var gentle = Window { game: Game.new(84, 1, pace: :gentle) }
+  var usual = Window { game: one_step_game() }
+  var gentle = Window { game: one_step_game(:gentle) }
   expect gentle.text().lines()[1] == gentle_wall
   expect gentle.text().replace("Gentle", "──────") == usual.text()
 }
 
 test "Gentle shows whenever the kitchen does, on the next page too" {
-  var window = Window { game: Game.new(84, 1, pace: :gentle) }
+  var window = Window { game: one_step_game(:gentle) }
   for (keys, ticks, sight) in [
     ("w", 5, "Page 1 of 10"),
     (" ", 0, "Paused"),
