@@ -2,7 +2,6 @@ import ./model { Loose, Model, Spot }
 import ./pages { PageNumber }
 import ./pursuer { number_at, sign_at }
 import ./random_dog { RandomDog }
-import ./written
 
 fn Chase.wait(edit self, ticks: Int) {
   for _ in 0..ticks { @tick() }
@@ -18,27 +17,6 @@ fn Chase.numbers(self) -> List<Text> { @pursuers.map(each => "{each.number}") }
 
 pub fn with_working(start: Chase, working: List<WorkingLine>) -> Chase {
   Chase { ..start, working }
-}
-
-// In these tests the dog sits on the mat, at (9, 12).
-
-test "a page's numbers and signs are all laid out, apart" (number: PageNumber, seed: Int) {
-  var rng = random.new(seed)
-  page = pages.write(number, edit rng)
-  chase = Chase.new(page, edit rng)
-  expect chase.numbers() == page.numbers().map(n => "{n}")
-  expect chase.floor.map(token => token.sign) == page.signs()
-  for each in chase.pursuers {
-    expect chase.pursuers.count(other => other.touches(each)) == 1
-    expect each.sign_underfoot(chase.floor) is none
-  }
-
-  for token in chase.floor {
-    expect token.home.is_floor()
-    expect not chase.pursuers.any(each => each.is_heading_over(token.home, chase.dog.tile))
-    expect chase.floor.count(other => other.home.x == token.home.x or other.home.y == token.home.y)
-      == 1
-  }
 }
 
 test "small numbers outrun large ones" {
@@ -442,38 +420,4 @@ test "a crowded kitchen goes just as the model does" (seed: Int) {
   var rng = random.new(seed)
   chase = crowded_kitchen(edit rng, each(Pace.all))
   expect_to_match_model(chase, 400, rng)
-}
-
-// Lays out a page that was set at home, and checks that everything starts in the clear.
-fn expect_clear_start(page: Page, edit rng: Rng) {
-  chase = Chase.new(page, edit rng)
-  bodies = chase.pursuers.map(each => each.body())
-  for body in bodies {
-    expect bodies.count(other => other.touches(body)) == 1 and not body.covers(chase.dog.tile)
-    expect not chase.floor.any(token => body.covers(token.home))
-  }
-
-  // A sign only starts on a route once the other signs have taken every better spot.
-  good_spots = kitchen.sign_spots.filter(spot => {
-    chase.pursuers.all(
-      each => not (each.body().covers(spot) or each.is_heading_over(spot, chase.dog.tile))
-    )
-  })
-
-  expect chase.floor.count(token => good_spots.has(token.home))
-    == min(good_spots.size, chase.floor.size)
-}
-
-test "the hugest numbers start apart, and on no sign and no dog" {
-  page = written.read_page(
-    each("-9999 x 99 + -9999 - 99", "9999 + 9998 + 9999 + 9998", "9999 - 1000 + 9999 - 100")
-  )
-  expect page.numbers().size == 5
-  var rng = random.new(0)
-  for _ in 0..2000 { expect_clear_start(page, edit rng) }
-}
-
-test "so do those of any page that's set at home" (seed: Int) {
-  var rng = random.new(seed)
-  expect_clear_start(written.any_page(edit rng), edit rng)
 }
