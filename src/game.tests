@@ -3,6 +3,20 @@ import ./pages { PageNumber }
 import ./player
 import ./written
 
+// With this seed, one step up clears the first page with full marks, so no other key needs timing.
+pub const one_step_seed = 84
+
+pub fn one_step_game(pace: Pace = :usual) -> Game { Game.new(one_step_seed, 1, pace: pace) }
+
+pub fn set_at_home(lines: [Str], seed: Int = 5, number: Int = 1, pace: Pace = :usual) -> Game {
+  Game.new(seed, number, :set_at_home(lines.map(line => written.read_page(line))), pace)
+}
+
+// For tests of the screen, since real play seldom fills the margin.
+pub fn with_working(start: Game, working: List<WorkingLine>) -> Game {
+  Game { ..start, chase: chase.with_working(start.chase, working) }
+}
+
 fn Game.wait(edit self, ticks: Int) {
   for _ in 0..ticks { @tick() }
 }
@@ -14,15 +28,31 @@ fn Game.clear_page(edit self) {
   }
 }
 
-// For tests of the screen, since real play seldom fills the margin.
-pub fn with_working(start: Game, working: List<WorkingLine>) -> Game {
-  Game { ..start, chase: chase.with_working(start.chase, working) }
+// Returns how many ms pass until `is_done`.
+fn Game.time_until(edit self, is_done: fn(Game) -> Bool) -> Int {
+  for ticks in 1..=1000 {
+    @tick()
+    if is_done(self) { return 40 * ticks }
+  }
+
+  panic("it never happened")
 }
 
-// With this seed, one step up clears the first page with full marks, so no other key needs timing.
-pub const one_step_seed = 84
+// The middle of this number's block, or the left tile of two.
+fn Game.middle_of(self, number: Str) -> (Int, Int) {
+  found = @chase.pursuers.first_where(each => "{each.number}" == number)
+  block = found?.body() else panic("it's in the kitchen")
+  ((block.left + block.right) / 2, (block.top + block.bottom) / 2)
+}
 
-pub fn one_step_game(pace: Pace = :usual) -> Game { Game.new(one_step_seed, 1, pace: pace) }
+// Waits for this number's block to move. Returns how many ms that took, and where it then is.
+fn Game.next_move(edit self, number: Str) -> (Int, (Int, Int)) {
+  was = @middle_of(number)
+  ms = @time_until(now => now.middle_of(number) != was)
+  (ms, @middle_of(number))
+}
+
+// Waiting and pausing.
 
 test "nothing moves before the first key, or in a pause" {
   var game = Game.new(1, 1)
@@ -42,6 +72,18 @@ test "nothing moves before the first key, or in a pause" {
   expect game.chase != paused
 }
 
+test "a move carries on from a pause, and only a chase that's running can be paused" {
+  var game = Game.new(1, 1)
+  game.toggle_pause()
+  expect game.phase is :waiting
+  game.steer(:left)
+  game.pause()
+  game.steer(:right)
+  expect game.phase is :running
+}
+
+// Turning the pages.
+
 test "a dog that sits still is eaten, and gets the same page again" {
   var game = Game.new(1, 1)
   game.steer(:left)
@@ -49,25 +91,6 @@ test "a dog that sits still is eaten, and gets the same page again" {
   expect game.phase is :eaten and game.marked.is_empty()
   game.go_on()
   expect game == Game.new(1, 1)
-}
-
-test "an answer with no room at its first number takes the nearest tile that has it" {
-  var game = Game.new(3020, 5)
-  game.steer(:up)
-  while game.chase.working.is_empty() { game.tick() }
-  expect game.chase.working.map(line => line.text()) == ["45 × 5 = 225"]
-
-  // The 45 was in column 10, where 225 would cover the 9.
-  expect game.chase.pursuers.first_items(2)
-      .map(each => ("{each.number}", Int(each.middle.x), Int(each.middle.y)))
-    == [("9", 8, 11), ("225", 11, 11)]
-}
-
-test "every digit of the seed counts" {
-  other = 7 + 10.pow(each(0..=18))
-  expect List
-    .filled_by(pages.count, at => at + 1)
-    .any(number => { Game.new(7, number).chase != Game.new(other, number).chase })
 }
 
 test "a page can't be skipped" {
@@ -89,6 +112,49 @@ test "ten perfect pages finish the homework with every star" {
 
   expect game.phase is :finished and game.stars() == 30 and game.marked.size == 10
 }
+
+test "finished homework stays finished" {
+  var game = Game.new(1, 10)
+  game.clear_page()
+  game.go_on()
+  finished = copy game
+  game.restart_page()
+  game.toggle_pause()
+  game.steer(:left)
+  game.go_on()
+  expect game.phase is :finished and game == finished
+}
+
+test "pages that were set at home are played in order, and the last one finishes the homework" {
+  lines: List<Str> = ["7 x 8", "2 + 3 * 4", "3+4-7"]
+  var game = set_at_home(lines)
+  for at, line in lines {
+    expect game.page.tip == line and game.chase == set_at_home(lines, number: at + 1).chase
+    game.clear_page()
+    game.go_on()
+  }
+
+  expect game.phase is :finished and game.stars() == 9
+}
+
+test "a page that was set at home starts again as it was, and another seed moves it about" {
+  start = set_at_home(["7 x 8", "2 + 3 * 4"], number: 2)
+  var game = copy start
+  game.steer(:left)
+  game.wait(50)
+  game.restart_page()
+  expect game == start
+  expect set_at_home(["7 x 8", "2 + 3 * 4"], seed: 6, number: 2).chase != start.chase
+}
+
+test "every digit of the seed counts" {
+  other = 7 + 10.pow(each(0..=18))
+  expect List
+    .filled_by(pages.count, at => at + 1)
+    .any(number => { Game.new(7, number).chase != Game.new(other, number).chase })
+}
+
+// Stars.
 
 test "corrections and bites each cost a star, and a page's best attempt counts" {
   perfect = Marked { number: 1, title: "", working: [], was_bitten: false }
@@ -118,63 +184,7 @@ test "doing a page again keeps both attempts, and the better one's stars" {
   expect game.marked.map(page => page.stars()) == [3, 2] and game.stars() == 3
 }
 
-test "a move carries on from a pause, and only a chase that's running can be paused" {
-  var game = Game.new(1, 1)
-  game.toggle_pause()
-  expect game.phase is :waiting
-  game.steer(:left)
-  game.pause()
-  game.steer(:right)
-  expect game.phase is :running
-}
-
-test "finished homework stays finished" {
-  var game = Game.new(1, 10)
-  game.clear_page()
-  game.go_on()
-  finished = copy game
-  game.restart_page()
-  game.toggle_pause()
-  game.steer(:left)
-  game.go_on()
-  expect game.phase is :finished and game == finished
-}
-
-pub fn set_at_home(lines: [Str], seed: Int = 5, number: Int = 1, pace: Pace = :usual) -> Game {
-  Game.new(seed, number, :set_at_home(lines.map(line => written.read_page(line))), pace)
-}
-
-test "pages that were set at home are played in order, and the last one finishes the homework" {
-  lines: List<Str> = ["7 x 8", "2 + 3 * 4", "3+4-7"]
-  var game = set_at_home(lines)
-  for at, line in lines {
-    expect game.page.tip == line and game.chase == set_at_home(lines, number: at + 1).chase
-    game.clear_page()
-    game.go_on()
-  }
-
-  expect game.phase is :finished and game.stars() == 9
-}
-
-test "a page that was set at home starts again as it was, and another seed moves it about" {
-  start = set_at_home(["7 x 8", "2 + 3 * 4"], number: 2)
-  var game = copy start
-  game.steer(:left)
-  game.wait(50)
-  game.restart_page()
-  expect game == start
-  expect set_at_home(["7 x 8", "2 + 3 * 4"], seed: 6, number: 2).chase != start.chase
-}
-
-// Returns how many ms pass until `is_done`.
-fn Game.time_until(edit self, is_done: fn(Game) -> Bool) -> Int {
-  for ticks in 1..=1000 {
-    @tick()
-    if is_done(self) { return 40 * ticks }
-  }
-
-  panic("it never happened")
-}
+// The gentle pace.
 
 test "a gentle page takes longer to clear, earns the same stars, and takes as long again" {
   (pace, ms) = each((Pace.gentle, 3600), (Pace.usual, 2400))
@@ -217,19 +227,46 @@ test "the same seed gives the same page and layout at either pace" (number: Page
     == usual.chase.pursuers.map(each => (each.number, each.middle))
 }
 
-// The middle of this number's block, or the left tile of two.
-fn Game.middle_of(self, number: Str) -> (Int, Int) {
-  found = @chase.pursuers.first_where(each => "{each.number}" == number)
-  block = found?.body() else panic("it's in the kitchen")
-  ((block.left + block.right) / 2, (block.top + block.bottom) / 2)
+// Mergers and queues in real games.
+
+test "an answer with no room at its first number takes the nearest tile that has it" {
+  var game = Game.new(3020, 5)
+  game.steer(:up)
+  while game.chase.working.is_empty() { game.tick() }
+  expect game.chase.working.map(line => line.text()) == ["45 × 5 = 225"]
+
+  // The 45 was in column 10, where 225 would cover the 9.
+  expect game.chase.pursuers.first_items(2)
+      .map(each => ("{each.number}", Int(each.middle.x), Int(each.middle.y)))
+    == [("9", 8, 11), ("225", 11, 11)]
 }
 
-// Waits for this number's block to move. Returns how many ms that took, and where it then is.
-fn Game.next_move(edit self, number: Str) -> (Int, (Int, Int)) {
-  was = @middle_of(number)
-  ms = @time_until(now => now.middle_of(number) != was)
-  (ms, @middle_of(number))
+test "a carrier that touches two numbers merges with the one that's first in the page's answer" {
+  var game = Game.new(227, 9)
+  game.steer(:up)
+  game.wait(5000 / 40)
+  expect game.chase.working.is_empty()
+  expect game.chase.pursuers.any(each => "{each.number}" == "8" and each.carried?.sign == :minus)
+
+  game.wait(1)
+  expect game.chase.working.map(line => line.text()) == ["8 − 18 = -10"]
+  expect game.chase.pursuers.map(each => "{each.number}") == ["144", "-10"]
+  expect game.middle_of("-10") == (9, 11) and game.chase.lives == 3
 }
+
+test "numbers with no sign may block one another for as long as the dog stays still" {
+  var game = Game.new(154, 9)
+  game.steer(:down)
+  game.wait(1920 / 40)
+  for _ in 0..=60_000 / 40 {
+    expect ["8", "136", "17"].map(number => game.middle_of(number)) == [(8, 3), (11, 3), (14, 4)]
+    game.tick()
+  }
+
+  expect game.phase is :running and game.chase.working.is_empty() and game.chase.lives == 3
+}
+
+// Wide numbers at the walls.
 
 test "a huge even number leaves the left wall diagonally" {
   var game = Game.new(6, 9)
@@ -256,19 +293,6 @@ test "a huge number at a wall doesn't stand idle beside the dog" {
   expect game.next_move("998001") == (1080, (x + 1, y + 2)) and game.chase.lives == 2
 }
 
-test "a carrier that touches two numbers merges with the one that's first in the page's answer" {
-  var game = Game.new(227, 9)
-  game.steer(:up)
-  game.wait(5000 / 40)
-  expect game.chase.working.is_empty()
-  expect game.chase.pursuers.any(each => "{each.number}" == "8" and each.carried?.sign == :minus)
-
-  game.wait(1)
-  expect game.chase.working.map(line => line.text()) == ["8 − 18 = -10"]
-  expect game.chase.pursuers.map(each => "{each.number}") == ["144", "-10"]
-  expect game.middle_of("-10") == (9, 11) and game.chase.lives == 3
-}
-
 test "a huge twin is pushed in by the wall, and chases from there" {
   var game = set_at_home(["50+50"], seed: 28)
   game.steer(:up)
@@ -281,16 +305,4 @@ test "a huge twin is pushed in by the wall, and chases from there" {
   expect game.chase.pursuers[1].middle == entrance
   expect game.time_until(now => now.chase.pursuers[1].middle != entrance) == 6840 - 4320
   expect game.chase.pursuers[1].middle == Tile { x: 3, y: 5 }
-}
-
-test "numbers with no sign may block one another for as long as the dog stays still" {
-  var game = Game.new(154, 9)
-  game.steer(:down)
-  game.wait(1920 / 40)
-  for _ in 0..=60_000 / 40 {
-    expect ["8", "136", "17"].map(number => game.middle_of(number)) == [(8, 3), (11, 3), (14, 4)]
-    game.tick()
-  }
-
-  expect game.phase is :running and game.chase.working.is_empty() and game.chase.lives == 3
 }
