@@ -25,7 +25,7 @@ fn can_make_zero(numbers: [Integer], signs: [Sign]) -> Bool {
   false
 }
 
-test "the search can say no" {
+test "the search for a zero finds none in 3, 4 and 8" {
   numbers = [3, 4, 8].map(n => Integer.from_int(n))
   expect not can_make_zero(numbers, [:plus, :minus])
 }

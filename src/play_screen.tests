@@ -245,7 +245,7 @@ test "the trails show every step that the numbers will take, and no other" (
 }
 
 // Random play seldom takes the dog to a wall. These ways lead to each wall, and to two corners.
-test "they do for wide numbers and a dog at a wall too" {
+test "the trails show just the steps that wide numbers will take to a dog at a wall" {
   line = each("12 x 12", "-45 x 45", "999 x 999", "100 x 100")
   var game = game.set_at_home([line], seed: each(0..3))
   legs = each<List<(Direction, Int)>>(
@@ -269,7 +269,7 @@ test "they do for wide numbers and a dog at a wall too" {
 }
 
 // Random play seldom cancels one pair while another is still chasing.
-test "they show through a zero's sparks too" {
+test "the trails show through a zero's sparks" {
   var game = Game.new(each(0..3), 6)
   for key in player.find_keys(game.chase, game.page) else panic("the search didn't clear it") {
     if key is some(direction) { game.steer(direction) }

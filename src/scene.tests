@@ -42,7 +42,7 @@ test "a huge number's dots follow its route to a dog at a wall, and go on to the
     == ["↓ 2,7", "· 2,8", "· 2,9", "· 2,10", "· 0,11", "· 1,11", "· 2,11"]
 }
 
-test "an arrow past the end of its route shows its next step, and not the way that the dots go" {
+test "an arrow past the end of a number's route shows its next step, and not the dots' way" {
   expect marks(10_000, Tile { x: 4, y: 16 }, dog: Tile { x: 0, y: 18 })
     == ["· 0,18", "· 1,18", "· 2,18", "↓ 3,18"]
 }
@@ -53,7 +53,7 @@ test "a huge number has huge digits" {
   expect lines[4].starts_with("━  ┃  ┃ ┃ ┣━┫ −")
 }
 
-test "a number with too many digits for that is still shown in full" {
+test "a number with too many digits to draw huge is still shown in full" {
   number = Integer.from_int(7).pow(each(9, 30, 60))
   expect picture(number).join("").replace(" ", "").contains("{number}")
 }

@@ -36,7 +36,7 @@ test "a file that isn't UTF-8 gets one complaint, even if only a comment is at f
   expect verdict(concat(["oops\n1 + 1\n# ", tail])) == ["sums.txt: it isn't UTF-8 text"]
 }
 
-test "so does one that can't be read" {
+test "a file that can't be read gets one complaint" {
   Fs.files["folder/sums.txt"] = "1 + 1".bytes
   Fs.denied = ["folder/sums.txt"]
   expect read_pages("missing", "it") fails Refusal {
@@ -58,7 +58,7 @@ test "comments and the spaces at a line's ends may be as long as they like, but 
   expect verdict("1 + 1{gap}1{gap}\n") == ["sums.txt:1: the line has more than 60 characters"]
 }
 
-test "it doesn't matter where the chunks end" (choices: List<u8>, chunk_size: u8) {
+test "a file has the same lines wherever its chunks end" (choices: List<u8>, chunk_size: u8) {
   pieces = ["1 × 2", "−", "#", " ", " ".repeat(250), "🐶".repeat(70), "\n", "\r\n"]
   text = "1 + 1\n" + choices.first_items(29).map(choice => pieces[choice % 8]).join("")
   var splitter = Splitter {}

@@ -65,7 +65,7 @@ test "the kitchen has its furniture and the dog" {
 }
 
 // The tests of play_screen say that what's drawn is true. This one pins the words and the layout.
-test "the whole screen, just after a merger" {
+test "the whole screen has the right words and layout, just after a merger" {
   var window = Window { game: Game.new(1, 8) }
   expect window.after("s", 100) == """
     The Homework Is Hungry   Page 8 of 10: Show your working     ♥ ♥ ♥   ★ 0
@@ -294,7 +294,7 @@ test "a whole arrow that arrives together with an Esc does nothing" {
   expect window.game.chase.dog.tile == Tile { x: 9, y: 12 } and window.game == Game.new(1, 1)
 }
 
-test "any key in between, even one with no name, leaves the D a letter" {
+test "any key in the middle of a split arrow, even one with no name, leaves its D a letter" {
   var window = Window {}
   between = each("x", "\x0c", "\x1b[99~", "\x1b[200~x\x1b[201~")
   for part in ["\x1b[", between, "D"] { _ = window.after(part, 5) }

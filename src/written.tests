@@ -97,7 +97,7 @@ test "a line may have 60 characters, apart from the spaces at its ends" {
   expect mistake("(".repeat(100_000)) == "the line has more than 60 characters"
 }
 
-test "no line makes it panic" (text: Text, choices: List<u8>) {
+test "no line makes the reader of sums panic" (text: Text, choices: List<u8>) {
   pieces = ["9999", "1", "0", "+", "-", "−", "×", "x", "(", ")", "=", " "]
   _ = mistake(text)
   _ = mistake(choices.first_items(20).map(choice => pieces[choice % 12]).join(""))
