@@ -11,7 +11,6 @@ import ./working_line { WorkingLine }
 const tip_row = rows - 2
 
 const margin_top = 2
-const margin_height = tip_row - margin_top
 const margin_left = scene.columns + 3
 const margin_width = columns - margin_left
 
@@ -88,10 +87,13 @@ fn draw_walls(edit frame: Frame, pace: Pace) {
 
 // The rules come first, and the working has the rows that they leave.
 fn draw_margin(edit frame: Frame, working: [WorkingLine]) {
-  rules = rule_rows()
-  for at, row in rules + working_rows(working, margin_height - rules.size) {
-    frame.put_row(margin_left, margin_top + at, row)
-  }
+  working_top = margin_top + rules.size
+  draw_rows(edit frame, margin_top, rules)
+  draw_rows(edit frame, working_top, working_rows(working, height: tip_row - working_top))
+}
+
+fn draw_rows(edit frame: Frame, top: Int, shown: [Row]) {
+  for at, row in shown { frame.put_row(margin_left, top + at, row) }
 }
 
 type Row = List<Run>
@@ -101,6 +103,8 @@ fn row_of(text: Str, style: Style = Style {}) -> Row { [Run { text, style }] }
 fn wrapped(paragraphs: [Run]) -> List<Row> {
   paragraphs.flat_map(paragraph => tui.wrap([paragraph], margin_width))
 }
+
+const rules: List<Row> = rule_rows()
 
 fn rule_rows() -> List<Row> {
   var shown: List<Row> = [row_of("How they chase", heading)]
