@@ -15,7 +15,7 @@ None.
 5. The working is what really happened: no number appears, changes or vanishes without a line in it.
 6. I'm never left on a page with nothing that can merge.
 7. The dog stays on the kitchen floor, and loses a life only to a number that's touching it.
-8. No number is ever on top of another, where it could hide it, and none starts on a sign or on the dog.
+8. No number is ever hidden under another, and none starts on top of another, on a sign or on the dog.
 9. An answer appears at the nearest place to its first number that has room, which is anywhere that it
    covers no number that has no sign. Nearness counts tiles across plus up or down. Of equally near
    places, it takes the farthest from the dog.
@@ -28,7 +28,7 @@ None.
 ## Other rules
 
 ### The chase
-- A page waits for the dog's first move. No two numbers start touching. No sign starts on a trail if
+- Every page waits for the dog's first move. No two numbers start touching. No sign starts on a trail if
   there's a free spot that isn't on one.
 - The dog takes at most one step every 80 ms. Of two keys that come before it's ready, the later one
   counts.
@@ -47,8 +47,8 @@ None.
   Between two that both started the page, it takes the one that comes first in the page's answer.
 - An answer carries nothing, and is harmless for 0.8 s. After a bite, every number is still and
   harmless for 1.8 s.
-- A correction's twin comes in at the clear entrance that's farthest from the dog. Two or more numbers
-  with no sign left get just a minus. A correction's minus lands where the dog started.
+- A correction's twin comes in at the clear entrance that's farthest from the dog, and waits for 1.6 s.
+  Its minus lands where the dog started.
 - Looking at the answer and starting a page again are free. A page's best attempt counts, and every
   attempt that cleared it is printed. Nothing is saved between games.
 

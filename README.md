@@ -1,16 +1,37 @@
 # The Homework Is Hungry
 
-The homework has crawled off the page and is chasing the dog around the kitchen. You're the dog.
-Dodge so that the numbers run over signs and into one another, until they all cancel to zero.
-There are ten pages. Each one that you clear shows its working, which is printed again when you quit.
+This is a game for the terminal that turns practice at arithmetic into a chase. The homework has crawled
+off the page and is chasing the dog around the kitchen, and you're the dog. You dodge so that the numbers
+run over signs and into one another, until they all cancel to zero. There are ten pages, or you can play
+your own sums. Each page that you clear shows its working, which is printed again when you quit.
+
+## A first game
+
+You need the Stet toolchain, and a UTF-8 terminal of at least 80 columns by 24 rows. Build the game and
+start it from this folder:
 
     stet build
-    tmp/main
-    tmp/main --seed 84 --page 9    # the same homework every time, from page 9
-    tmp/main --sums tonight.txt    # your own sums, in place of the ten pages
-    tmp/main --gentle              # slower small numbers, for small paws
+    tmp/main --seed 84
 
-It needs a UTF-8 terminal of at least 80 by 24.
+1. The first page has two 4s and a −. Nothing moves until you do.
+2. Press the up arrow once, and wait. One 4 runs over the − and carries it into the other. They cancel
+   after 2.4 seconds, and then the page's working comes up.
+3. Press `q`, and then `y` to quit.
+
+The game leaves this in the terminal:
+
+    Page 1: Taking away
+      4 − 4 = 0
+      ★★★  Full marks. Good dog!
+
+    To get the same homework again, use --seed 84
+
+Most pages take more than one step. With no options, `tmp/main` makes up new homework each time.
+
+- `--seed 84` gives the same homework every time, and so does any other whole number.
+- `--page 9` starts at page 9.
+- `--gentle` slows the small numbers down, for small paws.
+- `--sums tonight.txt` plays the sums in that file, in place of the ten pages.
 
 ## Playing
 
@@ -33,7 +54,8 @@ together, so one with Shift, Ctrl or Alt may be read as a letter there.
   queue. Zero vanishes.
 - **A huge number that steps onto two signs at once** takes − before ×, and × before +. Of two alike, it
   takes the upper one. The other stays where it lies.
-- **A wrong sum isn't the end.** When nothing can merge, the homework sends in a correction.
+- **A wrong sum isn't the end.** When nothing can merge, the homework sends in a correction. A lone
+  number gets a twin, and a minus sign comes if the kitchen has none.
 - **You have three lives a page.** A page earns a star for being cleared, one for no corrections and
   one for no bites.
 
@@ -83,82 +105,90 @@ The last line that's printed has the options for the same homework, ready to pas
 
 ## What's proved
 
+`stet prove` checks that these rules hold for every input. They cover only what doesn't panic, since
+overflow and indexes are checked as the game runs.
+
 The chase runs in ticks, 25 to a second. A number is dazed, and neither moves nor bites, just after it
-arrives as an answer or a twin, and after any bite. Distances count tiles across plus up or down.
-A number's tile is always the middle of its block, or the left one of two.
+arrives as an answer or a twin, and after any bite. Distances count tiles across plus up or down. A new
+number is put on a tile that's called its place. Its block covers that tile, but a wall may push the
+block's middle off it.
 
 - **Sums.** Every sum is exact, however large its numbers. The sign's carrier is written first, two
   carriers follow the fixed rule, and the answer doesn't depend on which ran into which. Only numbers
-  that touch merge, and a carrier that touches one merges in that tick. Which pair goes first when
-  three touch is only tested.
-- **Pages.** The sums that a page is made from all cancel to zero, and reach no zero on the way. A chase
-  starts with just its page's numbers and signs. Gathering those from the sums, and scattering them,
-  are only tested.
+  that touch merge, and a carrier that touches one merges in that tick.
+- **Pages.** On paper, the sums that a page is made from all cancel to zero, and reach no zero on the
+  way. A chase starts with just its page's numbers and signs.
 - **Your own pages.** For every line that's accepted, the page's answer uses each of its numbers and
   signs exactly once, in an order that works, and leaves nothing but a zero. Reading a line always ends.
-  That the answer is the sum you wrote, which lines are refused, and reading the file are only tested.
-- **Chasing.** A number's turns come exactly at its pace, not counting the time that it's dazed. On its
-  turn its whole block takes one step, by the rule for its value, toward the nearest tile to the dog
-  that it can reach. It only stays put if it's there already, on top of the dog, or if it has no sign
-  and another with none is in its way. It never moves otherwise. In a tick with a merger or a
-  correction, the proof is weaker: it would miss a skipped turn, or a mix-up between two equal numbers.
+- **Chasing.** A tick always ends. A number chases from the middle of its block, or the left tile of two,
+  and moves only by its rule and on its turn. In a tick with no merger or correction, each number's turn
+  comes exactly at its pace, not counting the time that it's dazed. Its whole block then takes one step,
+  by the rule for its value, toward the nearest tile to the dog that it can reach. It only stays put if
+  it's there already, on top of the dog, or if it has no sign and another with none is in its way.
 - **Carrying.** On its turn, a number with no sign picks one up if it steps onto one, and not
-  otherwise. Of several, it takes − before ×, × before +, and then the upper one. A carrier keeps its
-  own. That the others stay where they lie, and where an unused one goes back to, are only tested.
-- **Size.** A number that's farther from zero is never quicker, with or without `--gentle`, and never
-  smaller. The paces themselves are only tested.
-- **Gentle.** A one-digit number takes exactly five ticks (200 ms) longer over a step. No number is
-  quicker than usual, and from 80 up none is slower. A game keeps its pace on every page. That
-  `--gentle` chooses that pace, and leaves the pages and their layout alone, is only tested.
+  otherwise. Of several, it takes − before ×, × before +, and then the upper one. A carrier keeps its own.
+- **Size.** A number that's farther from zero is never quicker, at either pace, and never smaller.
+- **Gentle.** At the gentle pace, a one-digit number takes exactly five ticks longer over a step. No
+  number is quicker than usual, and from 80 up none is slower. A game keeps its pace on every page.
 - **Room.** No number starts on another, on a sign or on the dog, and no tick leaves one on another. An
-  answer appears as near to its first number as it can without covering a number that has no sign. The
-  game checks each place as it chooses it, and would panic if none were free. That one always is, and
-  which of two equally near places an answer takes, are only tested.
+  answer's place is as near to its first number as it can be without the answer covering a number that
+  has no sign. The game checks each place as it chooses it, and would panic if none were free.
 - **The working.** No number or sign appears, changes or vanishes without a line that says so. Each
   line only uses what the lines above it had left, and no line is ever changed.
-- **Corrections.** Until a page is cleared, every tick leaves at least two numbers and a sign. A lone
-  number gets an equal twin, and a minus if there's none. The twin comes in at least 12 tiles from the
-  dog, clear of it and of the other number, and is dazed for 40 ticks (1.6 s). The code for corrections
-  sends none while there are two numbers and a sign. That nothing else sends one is only tested.
+- **Corrections.** Until a page is cleared or lost, every tick leaves at least two numbers and a sign. A
+  lone number gets an equal twin, and a minus if there's none. The twin is clear of the dog and of the
+  other number, and is dazed for 40 ticks. Its place is at least 12 tiles from the dog, though a huge
+  twin's nearest edge can be as little as 7. The code for corrections sends none while there are two
+  numbers and a sign.
 - **Bites.** The dog never leaves the floor. It loses one life at a time, and only to a number that
   covers its tile and isn't dazed. Such a number always bites.
 - **Stars.** A cleared page is marked with the working that its chase produced. Being bitten costs one
   star, however often, and being corrected costs another. Turning or restarting a page never loses what
-  was marked. Adding up the best attempts is only tested.
+  was marked.
 - **Quitting.** Asking pauses a running chase and changes nothing else, and staying only takes the
   question away. While the question waits, nothing moves and you lose no life, star or working. In a
   window that's large enough, no key but Ctrl-C ends an unfinished game, except `y` in answer to the
-  question. That `q` asks, that `y` does quit, what the other keys do to the question, and judging the
-  window's size are only tested.
-
-These gaps apply to all of the above:
-
-- **An answer's or a twin's distance is to the tile that's chosen for it.** Its block covers that tile,
-  but a wall may push its middle off it. A huge twin's nearest edge can be as little as 7 tiles from
-  the dog.
-- **Cancelling is proved on paper.** That the dog can lure the numbers together isn't proved.
-- **Nothing is proved about what's drawn or printed,** or that a tick really takes 40 ms.
-- **The proofs rely on a few helpers that are only tested:** which tiles the furniture and the numbers
-  cover, whether two numbers overlap or touch, and which letter was typed.
-- **A tick is proved to end, but the game could still panic.** Overflow and indexes are checked as it
-  runs, and the proofs cover only what doesn't panic.
+  question.
 
 ## What's only tested
 
-- In random play, on real pages and in crowded kitchens, every tick matches a plain model of the rules
-  (src/model.tests), at both paces.
-- In random play, the screen shows the dog, the numbers and the signs where they are, and the trails
-  show the steps that the numbers go on to take. The legend matches how each kind moves. A sum that's
-  written in the kitchen is never cut short.
-- A search finds key presses, at five a second, that clear each of the ten pages with no bite and no
-  correction, for a few seeds and both paces. It does so for tonight.txt's three sums too.
-- Made-up sums, written with school's brackets, are read back with the same steps and total, or refused
-  if they break a limit. No made-up line causes a panic, and no common bullet or label turns a sum into
-  another one.
-- The whole answer of a page that's set at home fits in 80 by 24. So does a report of up to 30 pages,
-  and the widest working that four pages of huge numbers can lead to.
-- However a link cuts up a run of arrows and other keys, the dog goes where it was sent.
-- The keys, the margin, the report, where the question about quitting shows, and that every clearing's
-  working is printed at the end. test/run.py clears a page in the built program, and quits.
-  test/sums.py does so with `--sums`, and gives it a pipe, a device and a file of 200 MB.
+Nothing in this list is proved. `stet test --scripts` tries it on examples and on random inputs.
+
+- **The helpers that the proofs rely on.** These say which tiles the furniture and the numbers cover,
+  whether two numbers overlap or touch, and which letter was typed. A mistake in one could make a proved
+  rule say the wrong thing.
+- **That the game doesn't panic.** Random keys, window sizes and lines of sums cause no panic, and a new
+  number always finds a free place.
+- **That the dog can lure the numbers together.** A search finds key presses, at five a second, that
+  clear each of the ten pages with no bite and no correction, for a few seeds and both paces. It does so
+  for tonight.txt's three sums too.
+- **Pages.** Tests check that a page's numbers and signs are gathered from its sums, and how they're
+  scattered.
+- **Your own pages.** Tests check that the answer is the sum you wrote, which lines are refused, and how
+  the file is read. Made-up sums, written with school's brackets, are read back with the same steps and
+  total, or refused if they break a limit. No common bullet or label turns a sum into another one.
+  test/sums.py gives the built program a pipe, a device and a file of 200 MB.
+- **The rest of the chase.** In random play, on real pages and in crowded kitchens, every tick matches a
+  plain model of the rules (src/model.tests), at both paces. That covers what the proofs leave open:
+  - In a tick with a merger or a correction, they would miss a skipped turn, or a mix-up between two
+    equal numbers.
+  - They don't say which pair goes first when three touch, or which of two equally near places an
+    answer takes.
+  - They don't say that the other signs stay where they lie when one is picked up, or where an unused one
+    goes back to.
+  - They don't say that nothing but the code for corrections sends one.
+- **Paces.** Tests check the paces themselves, and that a tick really takes 40 ms. They check that
+  `--gentle` chooses the gentle pace, and leaves the pages and their layout alone.
+- **Stars.** Tests check how the best attempts are added up.
+- **Keys.** Tests check what each key does, including that `q` asks, that `y` does quit, and what the
+  other keys do to the question. They check how the window's size is judged. However a link cuts up a run
+  of arrows and other keys, the dog goes where it was sent.
+- **Everything that's drawn.** In random play, the screen shows the dog, the numbers and the signs where
+  they are, and the trails show the steps that the numbers go on to take. The legend matches how each
+  kind moves, and a sum that's written in the kitchen is never cut short. The whole answer of a page
+  that's set at home fits in 80 by 24. So does a report of up to 30 pages, and the widest working that
+  four pages of huge numbers can lead to. Examples check the margin, the report and where the question
+  about quitting shows.
+- **Everything that's printed.** Tests check that every clearing's working is printed at the end.
+  test/run.py clears a page in the built program and quits, and test/sums.py does so with `--sums`.
   test/paste.py pastes the last printed line into sh and bash, for names with every ASCII mark.
