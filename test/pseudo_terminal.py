@@ -1,4 +1,4 @@
-"""Runs the built program, $PROGRAM, on a pseudo-terminal of 80 by 24, for the scripts beside this."""
+"""Runs the built program, $PROGRAM, on a pseudo-terminal of 80 by 24, for the other scripts."""
 import fcntl
 import os
 import pty
@@ -49,7 +49,8 @@ class Game:
         wanted = text.encode()
         deadline = time.monotonic() + self.patience
         while wanted not in self.unread:
-            assert time.monotonic() < deadline, f"it didn't show {text!r}, but {self.unread[-2000:]!r}"
+            if time.monotonic() >= deadline:
+                raise AssertionError(f"it didn't show {text!r}, but {self.unread[-2000:]!r}")
             if select.select([self.keyboard], [], [], 1)[0]:
                 self.unread += os.read(self.keyboard, 4096)
 
